@@ -1,0 +1,20 @@
+# Notes
+
+## Open questions for the owner
+SPEC.md leaves these open. Each has the answer that the program gives today.
+- **What is the fee a percentage of?** Of the budget, allowances and contingency, as moved by approved
+  scope and settled allowances. It's inside the ceiling. A fee on actual cost would reward overruns.
+- **Who carries a scope change until it's approved?** The contractor. It never draws on contingency.
+- **Which fund pays when several could?** They pay in the order that the contract lists them.
+- **Does a later saving repay what the contractor absorbed?** Only if it has the same cause. So a job
+  can end with both absorbed costs and shared savings, and the order of its entries matters.
+- **May later costs use what an award saved?** Only if the contract names a fund to receive savings.
+
+## Rules that must always hold
+1. The ceiling moves only for approved scope changes and settled allowances.
+2. No contingency fund goes below zero.
+3. No contingency fund pays for a cause that it excludes.
+4. Owner payments and costs absorbed by the contractor account for every cent spent.
+5. The owner never pays more than the ceiling, and the two shares add up to the savings.
+6. After a cause is reclassified, the account is as if that cause had been entered from the start.
+7. An entry that's refused changes nothing.

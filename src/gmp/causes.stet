@@ -1,0 +1,35 @@
+// Why a cost differs from the budget.
+import ./money { Amount, Usd }
+
+// A cause that the contractor took on by promising a ceiling. Contingency may pay for these alone.
+pub type Risk =
+  | buyout      // a subcontract's price differs from the estimate
+  | design_gap  // work that the drawings implied and the budget missed
+  | site_condition
+  | weather
+  | escalation   // a change in the price of materials or labor
+  | sub_default  // a subcontractor that fails to finish
+  | rework
+  | negligence
+
+// An amount for each risk.
+pub type ByRisk { amounts: [Amount; Risk.all.size] }
+
+pub fn ByRisk.new() -> ByRisk {
+  claim every risk: Risk { result.get(risk) == 0 }
+
+  ByRisk { amounts: [0; Risk.all.size] }
+}
+
+pub fn ByRisk.get(self, risk: Risk) -> Amount { @amounts[Int(risk)] }
+
+pub spec fn ByRisk.total(self) -> Usd { @amounts.sum() }
+
+pub fn ByRisk.add(edit self, risk: Risk, amount: Usd) {
+  require @get(risk) + amount >= 0
+  claim @total() == (old self).total() + amount
+  claim @get(risk) == (old self).get(risk) + amount
+  claim every other: Risk { other == risk or @get(other) == (old self).get(other) }
+
+  @amounts[Int(risk)] += amount
+}

@@ -1,0 +1,90 @@
+// Contingency funds, and the order in which they pay and are repaid.
+import ./causes { ByRisk, Risk }
+import ./money { Amount, Usd }
+
+pub data FundTerms { name: Text, amount: Amount, excludes: List<Risk> = [] }
+
+pub type Fund {
+  pub readonly terms: Frozen<FundTerms>,
+  pub readonly deposited: Amount,
+  pub readonly paid: ByRisk,  // less what has been repaid
+  pub readonly balance: Usd,
+}
+  claim @balance >= 0
+  claim every risk in @terms.excludes { @paid.get(risk) == 0 }
+  claim @balance == @terms.amount + @deposited - @paid.total()
+
+pub fn Fund.new(terms: FundTerms) -> Fund {
+  Fund { terms: Frozen.of(terms), deposited: 0, paid: ByRisk(), balance: terms.amount }
+}
+
+// The most that this fund can pay for a risk.
+pub fn Fund.available(self, risk: Risk) -> Usd {
+  if @terms.excludes.has(risk) { 0 } else { @balance }
+}
+
+pub fn Fund.deposit(edit self, amount: Amount) {
+  @deposited += amount
+  @balance += amount
+}
+
+// Pays as much of a cost as it may, and returns the rest.
+fn Fund.pay(edit self, risk: Risk, cost: Amount) -> Amount {
+  part = min(cost, @available(risk))
+  @paid.add(risk, part)
+  @balance -= part
+  cost - part
+}
+
+// Takes back as much of a credit as it has paid for the risk, and returns the rest.
+fn Fund.recover(edit self, risk: Risk, credit: Amount) -> Amount {
+  part = min(credit, @paid.get(risk))
+  @paid.add(risk, -part)
+  @balance += part
+  credit - part
+}
+
+// Draws a cost from the funds, first to last, and returns what none of them could pay.
+pub fn draw(edit funds: List<Fund>, risk: Risk, cost: Amount) -> Amount {
+  claim result <= cost
+  claim funds.sum(fund => fund.balance) == (old funds).sum(fund => fund.balance) - (cost - result)
+  claim funds.size == (old funds).size
+  claim every at, fund in funds {
+    fund.terms == (old funds)[at].terms and fund.balance <= (old funds)[at].balance
+  }
+
+  claim every at, fund in funds {
+    if fund.terms.excludes.has(risk) { fund.balance == (old funds)[at].balance }
+  }
+
+  // A cost never passes over a fund that could have paid it.
+  claim if result > 0 {
+    every fund in funds { fund.terms.excludes.has(risk) or fund.balance == 0 }
+  }
+
+  claim every at, fund in funds {
+    if fund.balance < (old funds)[at].balance {
+      every earlier in 0..at {
+        funds[earlier].terms.excludes.has(risk) or funds[earlier].balance == 0
+      }
+    }
+  }
+
+  var rest = cost
+  for edit fund in funds { rest = fund.pay(risk, rest) }
+  rest
+}
+
+// Undoes a risk's draws, last fund first, and returns the part of the credit that's left over.
+pub fn repay(edit funds: List<Fund>, risk: Risk, credit: Amount) -> Amount {
+  claim result <= credit
+  claim funds.sum(fund => fund.balance) == (old funds).sum(fund => fund.balance) + (credit - result)
+  claim funds.size == (old funds).size
+  claim every at, fund in funds {
+    fund.terms == (old funds)[at].terms and fund.balance >= (old funds)[at].balance
+  }
+
+  var rest = credit
+  for at in reverse 0..funds.size { rest = funds[at].recover(risk, rest) }
+  rest
+}

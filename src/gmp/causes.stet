@@ -1,6 +1,8 @@
 // Why a cost differs from the budget.
 import ./money { Amount, Usd }
 
+pub type Cause = approved_scope | unapproved_scope | risk(Risk)
+
 // A cause that the contractor took on by promising a ceiling. Contingency may pay for these alone.
 pub type Risk =
   | buyout      // a subcontract's price differs from the estimate

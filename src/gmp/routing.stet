@@ -1,0 +1,125 @@
+// Decides who bears each difference from the budget. No amount here includes the fee.
+import ./causes { ByRisk, Risk }
+import ./changes { Change }
+import ./contingency { Fund, FundTerms }
+import ./money { Amount, Usd }
+
+// Where the job's money stands between two changes.
+pub type Position {
+  pub readonly original: Usd,  // the budget, allowances and contingency, as signed
+  pub readonly scope_changes: Usd = 0,
+  pub readonly allowance_changes: Usd = 0,
+  pub readonly unbought: Usd,  // budget lines and allowances that are still estimates
+  pub readonly spent: Usd = 0,
+  pub readonly reimbursed: Usd = 0,                // by the owner
+  pub readonly absorbed: Usd = 0,                  // by the contractor
+  pub readonly unapproved: Amount = 0,             // the part of `absorbed` that's unapproved scope
+  pub readonly absorbed_risks: ByRisk = ByRisk(),  // the rest of it
+  pub readonly set_aside: Amount = 0,              // savings that no cost can draw on
+  pub readonly funds: List<Fund>,
+  pub readonly savings_fund: Size?,
+}
+  claim @reimbursed + @absorbed == @spent
+  claim @absorbed == @unapproved + @absorbed_risks.total()
+
+  // Each cent of the ceiling is paid, still to be spent, or saved.
+  claim @reimbursed + @unbought + @set_aside + @funds.sum(fund => fund.balance)
+    == @original + @scope_changes + @allowance_changes
+
+// Who bore one change's difference. A part is negative for whoever gained by it.
+pub data Routing { ceiling: Usd, funds: List<Usd>, set_aside: Usd, contractor: Usd }
+
+// `estimates` is the total of the budget lines and allowances.
+pub fn Position.opening(estimates: Usd, funds: [FundTerms], savings_fund: Size?) -> Position {
+  require if savings_fund is some(at) { at < funds.size }
+
+  full_funds = funds.map(terms => Fund(terms))
+  Position {
+    original: estimates + full_funds.sum(fund => fund.balance),
+    unbought: estimates,
+    funds: full_funds,
+    savings_fund,
+  }
+}
+
+pub fn Position.cost_ceiling(self) -> Usd { @original + @scope_changes + @allowance_changes }
+
+pub fn Position.after(self, change: Change) -> Position {
+  claim result.spent == @spent + change.spent
+  claim result.unbought == @unbought - change.budgeted
+  claim result.original == @original
+  claim result.scope_changes + result.allowance_changes
+    == @scope_changes + @allowance_changes + change.ceiling_move()
+
+  // A fund's balance only ever falls for an overrun whose cause is a risk that it covers.
+  claim result.funds.size == @funds.size
+  claim every at, fund in @funds { result.funds[at].terms == fund.terms }
+  claim every at, fund in @funds {
+    if result.funds[at].balance < fund.balance {
+      change.spent > change.budgeted
+        and change.reason is :cause(:risk(risk))
+        and not fund.terms.excludes.has(risk)
+    }
+  }
+
+  // The contractor never absorbs what the owner or a fund should have paid.
+  claim if result.absorbed > @absorbed {
+    match change.reason {
+      :settled_allowance | :cause(:approved_scope) => false
+      :cause(:unapproved_scope) => true
+      :cause(:risk(risk)) => every fund in result.funds {
+        fund.terms.excludes.has(risk) or fund.balance == 0
+      }
+    }
+  }
+
+  var next = self
+  next.post(change)
+  next
+}
+
+fn Position.post(edit self, change: Change) {
+  difference = change.difference()
+  var absorbed: Usd = 0
+  match change.reason {
+    :settled_allowance => @allowance_changes += difference
+    :cause(:approved_scope) => @scope_changes += difference
+    :cause(:unapproved_scope) if difference >= 0 => {
+      absorbed = difference
+      @unapproved += difference
+    }
+    // Approval will take this off the ceiling, so no fund may spend it meanwhile.
+    :cause(:unapproved_scope) => @set_aside -= difference
+    :cause(:risk(risk)) if difference >= 0 => {
+      absorbed = contingency.draw(edit @funds, risk, difference)
+      @absorbed_risks.add(risk, absorbed)
+    }
+    // The contractor is the last to pay for a risk, and so the first to be repaid.
+    :cause(:risk(risk)) => {
+      absorbed = -min(-difference, @absorbed_risks.get(risk))
+      @absorbed_risks.add(risk, absorbed)
+      saving = contingency.repay(edit @funds, risk, absorbed - difference)
+      if @savings_fund is some(at) { @funds[at].deposit(saving) } else { @set_aside += saving }
+    }
+  }
+
+  @unbought -= change.budgeted
+  @spent += change.spent
+  @absorbed += absorbed
+  @reimbursed += change.spent - absorbed
+}
+
+// A routing is read from the balances, so it can't disagree with them.
+pub fn Routing.between(before: Position, after: Position) -> Routing {
+  require before.funds.size == after.funds.size
+
+  Routing {
+    ceiling: after.cost_ceiling() - before.cost_ceiling(),
+    funds: List.filled_by(
+      before.funds.size,
+      at => before.funds[at].balance - after.funds[at].balance,
+    ),
+    set_aside: before.set_aside - after.set_aside,
+    contractor: after.absorbed - before.absorbed,
+  }
+}

@@ -19,6 +19,7 @@ pub type Position {
   pub readonly funds: List<Fund>,
   pub readonly savings_fund: Size?,
 }
+  claim if @savings_fund is some(at) { at < @funds.size }
   claim @reimbursed + @absorbed == @spent
   claim @absorbed == @unapproved + @absorbed_risks.total()
 

@@ -1,0 +1,103 @@
+// The changes in the order that they were entered, and the replay that follows a new cause.
+import ./causes { Cause }
+import ./changes { Change }
+import ./routing { Position, Routing }
+
+pub type Ledger {
+  pub readonly changes: List<Change>,
+  // The position before each change, and after the last, so that a replay can start anywhere.
+  pub readonly positions: List<Position>,
+}
+  claim @positions.size == @changes.size + 1
+  claim every at, change in @changes { leads_to(@positions[at], change, @positions[at + 1]) }
+  claim every position in @positions { position.reimbursed >= 0 }
+
+spec fn leads_to(before: Position, change: Change, next: Position) -> Bool {
+  before.after(change) returns _ and before.after(change) == next
+}
+
+// This change would give the owner back more than the owner had paid by then.
+pub data OverRefund { name: Text }
+
+pub fn Ledger.new(opening: Position) -> Ledger {
+  require opening.reimbursed >= 0
+
+  Ledger { changes: [], positions: [opening] }
+}
+
+pub fn Ledger.position(self) -> read Position { @positions[@changes.size] }
+
+pub fn Ledger.routing(self, at: Size) -> Routing {
+  Routing.between(@positions[at], @positions[at + 1])
+}
+
+pub fn Ledger.post(edit self, change: Change) {
+  claim if succeeds { @changes == old @changes + [change] } else { identical(self, old self) }
+  claim @positions[0] == old @positions[0]
+
+  @positions.push(step(@position(), change))
+  @changes.push(change)
+}
+
+// Gives a change a new cause, and routes it and every later change again.
+pub fn Ledger.reclassify(edit self, at: Size, cause: Cause) {
+  require at < @changes.size
+  claim if fails { identical(self, old self) }
+  claim if succeeds {
+    @changes
+      == (old @changes).with_item_at(at, Change { ..(old @changes)[at], reason: :cause(cause) })
+  }
+
+  claim every earlier in 0..=at { @positions[earlier] == (old @positions)[earlier] }
+
+  revised = Change { ..@changes[at], reason: :cause(cause) }
+  replayed = replay(step(@positions[at], revised), @changes[at + 1..])
+  @changes[at] = revised
+  @positions.truncate(at + 1)
+  @positions.append(replayed)
+}
+
+// Returns `start`, and then the position after each change.
+fn replay(take start: Position, changes: [Change]) -> List<Position> {
+  claim if succeeds {
+    result.size == changes.size + 1 and result[0] == old start and every at, change in changes {
+      leads_to(result[at], change, result[at + 1]) and result[at + 1].reimbursed >= 0
+    }
+  }
+
+  var positions: List<Position> = [start]
+  for at, change in changes { positions.push(step(positions[at], change)) }
+  positions
+}
+
+fn step(position: Position, change: Change) -> Position {
+  next = position.after(change)
+  if next.reimbursed < 0 { fail OverRefund { name: change.name } }
+  next
+}
+
+// A ledger depends only on its opening and its changes as they now stand. So one that was
+// reclassified can't be told from one that had the right causes from the start.
+pub proof fn history_leaves_no_trace(a: Ledger, b: Ledger, count: Size) {
+  require a.positions[0] == b.positions[0], a.changes == b.changes, count <= a.changes.size
+  claim a.positions[count] == b.positions[count]
+
+  if count > 0 { history_leaves_no_trace(a, b, count - 1) }
+}
+
+// The totals after any number of changes are the sums of those changes.
+pub proof fn totals_follow_the_changes(ledger: Ledger, count: Size) {
+  require count <= ledger.changes.size
+
+  spec opening = ledger.positions[0]
+  spec now = ledger.positions[count]
+  spec changes = ledger.changes[..count]
+  claim now.spent == opening.spent + changes.sum(change => change.spent)
+  claim now.original == opening.original
+  claim now.scope_changes + now.allowance_changes
+    == opening.scope_changes
+      + opening.allowance_changes
+      + changes.sum(change => change.ceiling_move())
+
+  if count > 0 { totals_follow_the_changes(ledger, count - 1) }
+}

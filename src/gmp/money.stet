@@ -1,4 +1,20 @@
-// Exact money.
+// Exact money and percentages.
 
 pub type Usd = Decimal(2)
 pub type Amount = Usd where it >= 0
+
+pub type Points = Decimal(4)
+pub type Percent = Points where 0 <= it <= 100
+
+// The most that all the amounts in one account may add up to. Every total, with its fee, then fits
+// in a 64-bit count of cents.
+pub const max_turnover: Usd = 10_000_000_000_000_000
+
+const hundred_percent: Points = 100
+
+pub fn percent_of(amount: Amount, percent: Percent, rounding: Round) -> Amount {
+  claim result <= amount
+  claim (result.units * 1_000_000 - amount.units * percent.units).abs() < 1_000_000
+
+  amount.mul_div(percent.units, hundred_percent.units, rounding) else never
+}

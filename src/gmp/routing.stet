@@ -6,7 +6,7 @@ import ./money { Amount, Usd }
 
 // Where the job's money stands between two changes.
 pub type Position {
-  pub readonly original: Usd,  // the budget, allowances and contingency, as signed
+  pub readonly original: Amount,  // the budget, allowances and contingency, as signed
   pub readonly scope_changes: Usd = 0,
   pub readonly allowance_changes: Usd = 0,
   pub readonly unbought: Usd,  // budget lines and allowances that are still estimates
@@ -31,7 +31,7 @@ pub type Position {
 pub data Routing { ceiling: Usd, funds: List<Usd>, set_aside: Usd, contractor: Usd }
 
 // `estimates` is the total of the budget lines and allowances.
-pub fn Position.opening(estimates: Usd, funds: [FundTerms], savings_fund: Size?) -> Position {
+pub fn Position.opening(estimates: Amount, funds: [FundTerms], savings_fund: Size?) -> Position {
   require if savings_fund is some(at) { at < funds.size }
 
   full_funds = funds.map(terms => Fund(terms))

@@ -1,0 +1,79 @@
+// The ceiling, the fee and the savings split.
+import ./changes { Change }
+import ./money { Percent, Usd, percent_of }
+import ./routing { Position }
+
+pub data Rates {
+  fee: Percent,               // of the ceiling before the fee
+  contractor_share: Percent,  // of the savings
+}
+
+// The savings and `owner_total` are forecasts, which take unbought work at its estimate.
+pub data Statement {
+  original_ceiling: Usd,
+  scope_changes: Usd,
+  allowance_changes: Usd,
+  fee_change: Usd,
+  ceiling: Usd,
+  spent: Usd,
+  reimbursed: Usd,  // what the owner pays of `spent`
+  absorbed: Usd,    // what the contractor pays of it
+  unapproved: Usd,  // the part of `absorbed` that's unapproved scope
+  unbought: Usd,
+  fee: Usd,
+  savings: Usd,
+  owner_savings: Usd,
+  contractor_savings: Usd,
+  owner_total: Usd,  // costs, the fee and the contractor's share
+}
+
+pub fn Statement.new(position: Position, rates: Rates) -> Statement {
+  require position.cost_ceiling() >= 0
+  claim result.reimbursed + result.absorbed == result.spent and result.spent == position.spent
+  claim result.ceiling
+    == result.original_ceiling + result.scope_changes + result.allowance_changes + result.fee_change
+  claim result.owner_savings >= 0 and result.contractor_savings >= 0
+  claim result.owner_savings + result.contractor_savings == result.savings
+  claim result.owner_total + result.owner_savings == result.ceiling
+  claim result.owner_total <= result.ceiling
+
+  original_fee = percent_of(position.original, rates.fee, :half_up)
+  fee = percent_of(position.cost_ceiling(), rates.fee, :half_up)
+  savings = position.set_aside + position.funds.sum(fund => fund.balance)
+  contractor_savings = percent_of(savings, rates.contractor_share, :down)
+  Statement {
+    original_ceiling: position.original + original_fee,
+    scope_changes: position.scope_changes,
+    allowance_changes: position.allowance_changes,
+    fee_change: fee - original_fee,
+    ceiling: position.cost_ceiling() + fee,
+    spent: position.spent,
+    reimbursed: position.reimbursed,
+    absorbed: position.absorbed,
+    unapproved: position.unapproved,
+    unbought: position.unbought,
+    fee,
+    savings,
+    owner_savings: savings - contractor_savings,
+    contractor_savings,
+    owner_total: position.reimbursed + position.unbought + fee + contractor_savings,
+  }
+}
+
+pub proof fn other_changes_leave_the_ceiling(position: Position, change: Change, rates: Rates) {
+  require position.cost_ceiling() >= 0
+  require change.reason is not :settled_allowance, change.reason is not :cause(:approved_scope)
+  claim if Statement(position, rates) returns before {
+    if Statement(position.after(change), rates) returns after {
+      after.ceiling == before.ceiling and after.fee == before.fee
+    }
+  }
+}
+
+pub proof fn an_overrun_never_adds_savings(position: Position, change: Change, rates: Rates) {
+  require position.cost_ceiling() >= 0
+  require change.spent >= change.budgeted
+  claim if Statement(position, rates) returns before {
+    if Statement(position.after(change), rates) returns after { after.savings <= before.savings }
+  }
+}

@@ -1,0 +1,60 @@
+// What the owner and the contractor sign: the rates, budget, allowances and contingency funds.
+import ./contingency { FundTerms }
+import ./money { Amount, max_turnover }
+import ./refusals { Refusal }
+import ./routing { Position }
+import ./statement { Rates }
+
+pub type Contract {
+  pub readonly rates: Rates,
+  pub readonly budget: Map<Text, Amount> = Map(),
+  pub readonly allowances: Map<Text, Amount> = Map(),
+  pub readonly funds: List<FundTerms> = [],
+  pub readonly savings_fund: Size? = none,
+  pub readonly total: Amount = 0,  // the original ceiling, before the fee
+}
+  claim @total
+    == @budget.values().sum() + @allowances.values().sum() + @funds.sum(fund => fund.amount)
+  claim if @savings_fund is some(at) { at < @funds.size }
+
+pub fn Contract.new(rates: Rates) -> Contract { Contract { rates } }
+
+pub fn Contract.add_budget_line(edit self, name: Str, amount: Amount) {
+  if @has_estimate(name) { fail Refusal.name_taken(name) }
+  @total = add_turnover(@total, amount)
+  @budget[name] = amount
+}
+
+// Adds a placeholder for work whose real price will move the ceiling.
+pub fn Contract.add_allowance(edit self, name: Str, amount: Amount) {
+  if @has_estimate(name) { fail Refusal.name_taken(name) }
+  @total = add_turnover(@total, amount)
+  @allowances[name] = amount
+}
+
+// Costs draw on the funds in the order that they're added.
+pub fn Contract.add_fund(edit self, fund: FundTerms) {
+  if @funds.any(other => other.name == fund.name) { fail Refusal.name_taken(fund.name) }
+  @total = add_turnover(@total, fund.amount)
+  @funds.push(fund)
+}
+
+// Has savings top up a fund, where later costs can draw on them. Otherwise they're set aside.
+pub fn Contract.send_savings_to(edit self, name: Str) {
+  if @savings_fund is not none { fail Refusal.savings_fund_chosen }
+  at = @funds.find_where(fund => fund.name == name) else fail Refusal.no_such_fund(name)
+  @savings_fund = at
+}
+
+pub fn Contract.has_estimate(self, name: Str) -> Bool { @budget.has(name) or @allowances.has(name) }
+
+internal fn Contract.opening(self) -> Position {
+  claim result.original == @total
+
+  Position.opening(@budget.values().sum() + @allowances.values().sum(), @funds, @savings_fund)
+}
+
+internal fn add_turnover(turnover: Amount, amount: Amount) -> Amount {
+  if amount > max_turnover - turnover { fail Refusal.too_much_money }
+  turnover + amount
+}

@@ -1,6 +1,6 @@
 // What the owner and the contractor sign: the rates, budget, allowances and contingency funds.
 import ./contingency { FundTerms }
-import ./money { Amount, max_turnover }
+import ./money { Amount, add_turnover }
 import ./refusals { Refusal }
 import ./routing { Position }
 import ./statement { Rates }
@@ -21,21 +21,21 @@ pub fn Contract.new(rates: Rates) -> Contract { Contract { rates } }
 
 pub fn Contract.add_budget_line(edit self, name: Str, amount: Amount) {
   if @has_estimate(name) { fail Refusal.name_taken(name) }
-  @total = add_turnover(@total, amount)
+  @total = add_turnover(@total, amount) else fail Refusal.too_much_money
   @budget[name] = amount
 }
 
 // Adds a placeholder for work whose real price will move the ceiling.
 pub fn Contract.add_allowance(edit self, name: Str, amount: Amount) {
   if @has_estimate(name) { fail Refusal.name_taken(name) }
-  @total = add_turnover(@total, amount)
+  @total = add_turnover(@total, amount) else fail Refusal.too_much_money
   @allowances[name] = amount
 }
 
 // Costs draw on the funds in the order that they're added.
 pub fn Contract.add_fund(edit self, fund: FundTerms) {
   if @funds.any(other => other.name == fund.name) { fail Refusal.name_taken(fund.name) }
-  @total = add_turnover(@total, fund.amount)
+  @total = add_turnover(@total, fund.amount) else fail Refusal.too_much_money
   @funds.push(fund)
 }
 
@@ -49,12 +49,14 @@ pub fn Contract.send_savings_to(edit self, name: Str) {
 pub fn Contract.has_estimate(self, name: Str) -> Bool { @budget.has(name) or @allowances.has(name) }
 
 internal fn Contract.opening(self) -> Position {
-  claim result.original == @total
+  claim @opens_with(result)
 
   Position.opening(@budget.values().sum() + @allowances.values().sum(), @funds, @savings_fund)
 }
 
-internal fn add_turnover(turnover: Amount, amount: Amount) -> Amount {
-  if amount > max_turnover - turnover { fail Refusal.too_much_money }
-  turnover + amount
+internal spec fn Contract.opens_with(self, position: Position) -> Bool {
+  position.original == @total
+    and position.scope_changes == 0
+    and position.allowance_changes == 0
+    and position.spent == 0
 }

@@ -1,3 +1,5 @@
+import ./money { max_turnover }
+
 fn clinic() -> Contract {
   var contract = Contract(Rates { fee: 5, contractor_share: 25 })
   contract.add_budget_line("concrete", 800)

@@ -1,29 +1,33 @@
 // The changes in the order that they were entered, and the replay that follows a new cause.
 import ./causes { Cause }
 import ./changes { Change }
+import ./money { Amount, add_turnover }
+import ./refusals { Refusal }
 import ./routing { Position, Routing }
 
 pub type Ledger {
   pub readonly changes: List<Change>,
   // The position before each change, and after the last, so that a replay can start anywhere.
   pub readonly positions: List<Position>,
+  places: Map<Text, Size> = Map(),  // where each name is in `changes`
+  turnover: Amount,                 // the total of every amount entered, whatever its sign
 }
   claim @positions.size == @changes.size + 1
   claim every at, change in @changes { leads_to(@positions[at], change, @positions[at + 1]) }
   claim every position in @positions { position.reimbursed >= 0 }
+  claim every name, at in @places { at < @changes.size and @changes[at].name == name }
 
 spec fn leads_to(before: Position, change: Change, next: Position) -> Bool {
   before.after(change) returns _ and before.after(change) == next
 }
 
-// This change would give the owner back more than the owner had paid by then.
-pub data OverRefund { name: Text }
-
 pub fn Ledger.new(opening: Position) -> Ledger {
   require opening.reimbursed >= 0
 
-  Ledger { changes: [], positions: [opening] }
+  Ledger { changes: [], positions: [opening], turnover: opening.original }
 }
+
+pub fn Ledger.find(self, name: Str) -> Size? { @places.get(name) }
 
 pub fn Ledger.position(self) -> read Position { @positions[@changes.size] }
 
@@ -35,7 +39,10 @@ pub fn Ledger.post(edit self, change: Change) {
   claim if succeeds { @changes == old @changes + [change] } else { identical(self, old self) }
   claim @positions[0] == old @positions[0]
 
+  turnover = add_turnover(@turnover, change.spent.abs()) else fail Refusal.too_much_money
   @positions.push(step(@position(), change))
+  @turnover = turnover
+  @places[change.name] = @changes.size
   @changes.push(change)
 }
 
@@ -72,7 +79,7 @@ fn replay(take start: Position, changes: [Change]) -> List<Position> {
 
 fn step(position: Position, change: Change) -> Position {
   next = position.after(change)
-  if next.reimbursed < 0 { fail OverRefund { name: change.name } }
+  if next.reimbursed < 0 { fail Refusal.over_refund(change.name) }
   next
 }
 

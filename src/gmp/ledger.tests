@@ -29,6 +29,6 @@ test "a reclassified cost keeps its place, ahead of later draws" {
 test "a replay that would refund more than the owner paid changes nothing" {
   var ledger = ledger_of([(40, :risk(:weather)), (-40, :approved_scope)])
   before = ledger
-  expect ledger.reclassify(0, :risk(:rework)) fails OverRefund { name: "cost 1" }
+  expect ledger.reclassify(0, :risk(:rework)) fails :over_refund("cost 1")
   expect ledger == before
 }

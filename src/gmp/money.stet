@@ -10,6 +10,11 @@ pub type Percent = Points where 0 <= it <= 100
 // in a 64-bit count of cents.
 pub const max_turnover: Usd = 10_000_000_000_000_000
 
+// Returns none if the sum would be over the limit.
+internal fn add_turnover(turnover: Amount, amount: Amount) -> Amount? {
+  if amount > max_turnover - turnover { none } else { turnover + amount }
+}
+
 const hundred_percent: Points = 100
 
 pub fn percent_of(amount: Amount, percent: Percent, rounding: Round) -> Amount {

@@ -1,7 +1,18 @@
 // Why the library turns an entry down.
-import ./money { max_turnover }
+import ./money { Usd, max_turnover }
 
-pub type Refusal = name_taken(Text) | no_such_fund(Text) | savings_fund_chosen | too_much_money
+pub type Refusal =
+  | name_taken(Text)
+  | no_such_fund(Text)
+  | savings_fund_chosen
+  | no_such_budget_line(Text)
+  | already_awarded(Text)
+  | no_such_allowance(Text)
+  | already_settled(Text)
+  | no_such_subcontract(Text)
+  | credit_too_large(left: Usd)
+  | over_refund(Text)
+  | too_much_money
 
 pub Refusal is Shown {
   fn text(self) -> Text {
@@ -9,6 +20,13 @@ pub Refusal is Shown {
       :name_taken(name) => "the name {name} is already taken"
       :no_such_fund(name) => "there's no fund named {name}"
       :savings_fund_chosen => "a fund already receives the savings"
+      :no_such_budget_line(name) => "there's no budget line named {name}"
+      :already_awarded(name) => "{name} has already been awarded"
+      :no_such_allowance(name) => "there's no allowance named {name}"
+      :already_settled(name) => "{name} has already been settled"
+      :no_such_subcontract(name) => "no subcontract has been awarded for {name}"
+      :credit_too_large(left) => "only {left.text().with_commas()} is left of that subcontract"
+      :over_refund(name) => "{name} would give the owner back more than the owner had paid"
       :too_much_money => "the amounts add up to more than {max_turnover.text().with_commas()}"
     }
   }

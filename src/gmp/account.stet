@@ -1,0 +1,108 @@
+// The library's way in. Draw up a Contract, open an Account on it, enter what happens on the job,
+// and ask for a Statement at any time. A call that fails with a Refusal changes nothing.
+import ./causes { Cause }
+import ./changes { Change }
+import ./contract { Contract }
+import ./ledger { Ledger, totals_follow_the_changes }
+import ./money { Amount }
+import ./refusals { Refusal }
+import ./statement { Statement }
+
+pub type Account {
+  pub readonly contract: Contract,
+  pub readonly ledger: Ledger,
+  unawarded: Map<Text, Amount>,
+  unsettled: Map<Text, Amount>,
+  subcontracts: Map<Text, Amount> = Map(),  // each award's price, less its credits
+}
+  claim @contract.opens_with(@ledger.positions[0])
+  claim every name, amount in @unawarded { @contract.budget.get(name) == amount }
+  claim every name, amount in @unsettled { @contract.allowances.get(name) == amount }
+  claim @ledger.position().unbought == @unawarded.values().sum() + @unsettled.values().sum()
+  claim every pub method {
+    if fails { identical(self, old self) }
+  }
+
+pub fn Account.new(contract: Contract) -> Account {
+  Account {
+    contract,
+    ledger: Ledger(contract.opening()),
+    unawarded: contract.budget,
+    unsettled: contract.allowances,
+  }
+}
+
+// Awards the subcontract for a budget line. The cause is why its price differs from the budget.
+pub fn Account.award(edit self, name: Str, price: Amount, cause: Cause = :risk(:buyout)) {
+  claim if succeeds {
+    @ledger.changes
+      == old @ledger.changes
+        + [Change { name, budgeted: @contract.budget[name], spent: price, reason: :cause(cause) }]
+  }
+
+  if not @contract.budget.has(name) { fail Refusal.no_such_budget_line(name) }
+  budgeted = @unawarded.get(name) else fail Refusal.already_awarded(name)
+  @ledger.post(Change { name, budgeted, spent: price, reason: :cause(cause) })
+  _ = @unawarded.swap_remove(name)
+  @subcontracts[name] = price
+}
+
+// Replaces an allowance with its real price, and moves the ceiling by the difference.
+pub fn Account.settle(edit self, name: Str, price: Amount) {
+  claim if succeeds {
+    @ledger.changes
+      == old @ledger.changes + [
+        Change {
+          name,
+          budgeted: @contract.allowances[name],
+          spent: price,
+          reason: :settled_allowance,
+        },
+      ]
+  }
+
+  if not @contract.allowances.has(name) { fail Refusal.no_such_allowance(name) }
+  budgeted = @unsettled.get(name) else fail Refusal.already_settled(name)
+  @ledger.post(Change { name, budgeted, spent: price, reason: :settled_allowance })
+  _ = @unsettled.swap_remove(name)
+}
+
+// Enters a cost that the budget has no line for.
+pub fn Account.add_cost(edit self, name: Str, amount: Amount, cause: Cause) {
+  claim if succeeds {
+    @ledger.changes
+      == old @ledger.changes + [Change { name, budgeted: 0, spent: amount, reason: :cause(cause) }]
+  }
+
+  if @is_taken(name) { fail Refusal.name_taken(name) }
+  @ledger.post(Change { name, budgeted: 0, spent: amount, reason: :cause(cause) })
+}
+
+// Takes an amount off an awarded subcontract, as for work that's deleted or done more cheaply.
+pub fn Account.add_credit(edit self, name: Str, amount: Amount, cause: Cause, subcontract: Str) {
+  claim if succeeds {
+    @ledger.changes
+      == old @ledger.changes + [Change { name, budgeted: 0, spent: -amount, reason: :cause(cause) }]
+  }
+
+  if @is_taken(name) { fail Refusal.name_taken(name) }
+  left = @subcontracts.get(subcontract) else fail Refusal.no_such_subcontract(subcontract)
+  if amount > left { fail Refusal.credit_too_large(left) }
+  @ledger.post(Change { name, budgeted: 0, spent: -amount, reason: :cause(cause) })
+  @subcontracts[subcontract] = left - amount
+}
+
+fn Account.is_taken(self, name: Str) -> Bool {
+  @contract.has_estimate(name) or @ledger.find(name) is not none
+}
+
+pub fn Account.statement(self) -> Statement {
+  claim result.reimbursed + result.absorbed == @ledger.changes.sum(change => change.spent)
+  claim result.reimbursed >= 0 and result.absorbed >= 0
+  claim result.ceiling - result.fee
+    == @contract.total + @ledger.changes.sum(change => change.ceiling_move())
+  claim 0 <= result.owner_total <= result.ceiling
+
+  proof totals_follow_the_changes(@ledger, @ledger.changes.size)
+  Statement(@ledger.position(), @contract.rates)
+}

@@ -1,0 +1,72 @@
+import ./contingency { FundTerms }
+import ./money { max_turnover }
+import ./statement { Rates }
+
+// Its ceiling is 1,000 and a fee of 50.
+fn clinic() -> Account {
+  var terms = Contract(Rates { fee: 5, contractor_share: 25 })
+  terms.add_budget_line("concrete", 500)
+  terms.add_budget_line("steel", 300)
+  terms.add_allowance("stone", 100)
+  terms.add_fund(FundTerms { name: "general", amount: 100, excludes: [:rework] })
+  Account(terms)
+}
+
+test "a job from its awards to its final statement" {
+  var job = clinic()
+  job.award("concrete", 520)
+  job.award("steel", 270)
+  job.settle("stone", 160)
+  job.add_cost("storm", 30, :risk(:weather))
+  job.add_cost("repour", 12, :risk(:rework))
+  job.add_credit("no-canopy", 20, :approved_scope, "steel")
+
+  final = job.statement()
+  expect (final.ceiling, final.fee, final.unbought) == (1092, 52, 0)
+  expect (final.spent, final.reimbursed, final.absorbed) == (972, 960, 12)
+  expect (final.owner_savings, final.contractor_savings, final.owner_total) == (60, 20, 1032)
+}
+
+test "work is bought once, and only as what the contract says it is" {
+  var job = clinic()
+  expect job.award("stone", 1) fails :no_such_budget_line("stone")
+  expect job.settle("steel", 1) fails :no_such_allowance("steel")
+  job.award("steel", 300)
+  job.settle("stone", 0)
+  expect job.award("steel", 1) fails :already_awarded("steel")
+  expect job.settle("stone", 1) fails :already_settled("stone")
+}
+
+test "a cost or a credit needs a name of its own" {
+  var job = clinic()
+  job.award("steel", 300)
+  job.add_cost("storm", 1, :risk(:weather))
+  name = each("storm", "steel", "concrete", "stone")
+  expect job.add_cost(name, 1, :risk(:weather)) fails :name_taken(_)
+  expect job.add_credit(name, 1, :risk(:weather), "steel") fails :name_taken(_)
+}
+
+test "credits can't come to more than their subcontract" {
+  var job = clinic()
+  expect job.add_credit("a", 1, :approved_scope, "steel") fails :no_such_subcontract("steel")
+  job.award("steel", 280)
+  job.add_credit("a", 200, :approved_scope, "steel")
+  expect job.add_credit("b", 80.01, :approved_scope, "steel") fails :credit_too_large(80)
+  job.add_credit("b", 80, :approved_scope, "steel")
+  expect job.statement().spent == 0
+}
+
+test "the owner isn't given back more than the owner paid" {
+  var job = clinic()
+  job.award("steel", 5000)
+  expect job.add_credit("all", 400.01, :approved_scope, "steel") fails :over_refund("all")
+  job.add_credit("all", 400, :approved_scope, "steel")
+  expect job.statement().reimbursed == 0
+}
+
+test "the largest account at the highest rates doesn't overflow" {
+  var job = Account(Contract(Rates { fee: 100, contractor_share: 100 }))
+  job.add_cost("moon", max_turnover, :approved_scope)
+  expect job.statement().owner_total == max_turnover * 2
+  expect job.add_cost("flag", 0.01, :approved_scope) fails :too_much_money
+}

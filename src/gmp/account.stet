@@ -6,6 +6,7 @@ import ./contract { Contract }
 import ./ledger { Ledger, totals_follow_the_changes }
 import ./money { Amount }
 import ./refusals { Refusal }
+import ./routing { Routing }
 import ./statement { Statement }
 
 pub type Account {
@@ -22,6 +23,18 @@ pub type Account {
   claim every pub method {
     if fails { identical(self, old self) }
   }
+
+// What a new cause did to the account.
+pub data Revision {
+  name: Text,
+  old_cause: Cause,
+  new_cause: Cause,
+  before: Statement,
+  after: Statement,
+  rerouted: List<Rerouted>,  // each entry that's now borne differently, in the ledger's order
+}
+
+pub data Rerouted { name: Text, before: Routing, after: Routing }
 
 pub fn Account.new(contract: Contract) -> Account {
   Account {
@@ -94,6 +107,53 @@ pub fn Account.add_credit(edit self, name: Str, amount: Amount, cause: Cause, su
 
 fn Account.is_taken(self, name: Str) -> Bool {
   @contract.has_estimate(name) or @ledger.find(name) is not none
+}
+
+// Gives an award, a cost or a credit a new cause. It keeps its place, and every later draw is
+// replayed.
+pub fn Account.reclassify(edit self, name: Str, cause: Cause) -> Revision {
+  claim @ledger.positions[0] == old @ledger.positions[0]
+  claim if succeeds {
+    @ledger.find(name) is some(at) and @ledger.changes == (old @ledger).with_cause(at, cause)
+  }
+
+  claim if succeeds {
+    result.before == (old self).statement() and result.after == @statement()
+  }
+
+  (at, old_cause) = @find_cause(name)
+  before = @statement()
+  old_routings = List.filled_by(@ledger.changes.size - at, offset => @ledger.routing(at + offset))
+  @ledger.reclassify(at, cause)
+  rerouted = rerouted_since(@ledger, at, old_routings)
+  Revision { name, old_cause, new_cause: cause, before, after: @statement(), rerouted }
+}
+
+// Records the owner's approval of a scope change that was entered without it.
+pub fn Account.approve(edit self, name: Str) -> Revision {
+  (_, cause) = @find_cause(name)
+  if cause is not :unapproved_scope { fail Refusal.not_awaiting_approval(name) }
+  @reclassify(name, :approved_scope)
+}
+
+// Returns an entry's place in the ledger, and its cause.
+fn Account.find_cause(self, name: Str) -> (Size, Cause) {
+  at = @ledger.find(name) else fail Refusal.no_such_entry(name)
+  :cause(cause) = @ledger.changes[at].reason else fail Refusal.allowance_has_no_cause(name)
+  (at, cause)
+}
+
+fn rerouted_since(replayed: Ledger, start: Size, old_routings: [Routing]) -> List<Rerouted> {
+  var rerouted = List<Rerouted>()
+  for offset, before in old_routings {
+    at = start + offset
+    after = replayed.routing(at)
+    if after != before {
+      rerouted.push(Rerouted { name: replayed.changes[at].name, before, after })
+    }
+  }
+
+  rerouted
 }
 
 pub fn Account.statement(self) -> Statement {

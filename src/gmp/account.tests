@@ -70,3 +70,34 @@ test "the largest account at the highest rates doesn't overflow" {
   expect job.statement().owner_total == max_turnover * 2
   expect job.add_cost("flag", 0.01, :approved_scope) fails :too_much_money
 }
+
+test "a revision reports the new ceiling, fee and split, and the entries that moved" {
+  var job = clinic()
+  job.add_cost("rock", 80, :risk(:site_condition))
+  job.add_cost("repour", 12, :risk(:rework))
+  job.add_cost("storm", 60, :risk(:weather))
+
+  Revision { before, after, rerouted, .. } = job.reclassify("rock", :approved_scope)
+  expect (before.ceiling, before.fee, before.absorbed, before.savings) == (1050, 50, 52, 0)
+  expect (after.ceiling, after.fee, after.absorbed) == (1134, 54, 12)
+  expect (after.owner_savings, after.contractor_savings) == (30, 10)
+  expect rerouted.map(entry => entry.name) == ["rock", "storm"]
+  expect rerouted[1].before.contractor == 40 and rerouted[1].after.funds == [60]
+}
+
+test "scope moves the ceiling once it's approved, and only while it's scope" {
+  var job = clinic()
+  job.add_cost("canopy", 40, :unapproved_scope)
+  expect job.statement().ceiling == 1050
+  expect job.approve("canopy").after.ceiling == 1092
+  expect job.approve("canopy") fails :not_awaiting_approval("canopy")
+  expect job.reclassify("canopy", :risk(:design_gap)).after.ceiling == 1050
+  expect job.approve("canopy") fails :not_awaiting_approval("canopy")
+}
+
+test "only an entry that has a cause can be reclassified" {
+  var job = clinic()
+  job.settle("stone", 160)
+  expect job.reclassify("stone", :risk(:weather)) fails :allowance_has_no_cause("stone")
+  expect job.reclassify("steel", :risk(:weather)) fails :no_such_entry("steel")
+}

@@ -50,18 +50,27 @@ pub fn Ledger.post(edit self, change: Change) {
 pub fn Ledger.reclassify(edit self, at: Size, cause: Cause) {
   require at < @changes.size
   claim if fails { identical(self, old self) }
-  claim if succeeds {
-    @changes
-      == (old @changes).with_item_at(at, Change { ..(old @changes)[at], reason: :cause(cause) })
-  }
+  claim if succeeds { @changes == (old self).with_cause(at, cause) }
 
   claim every earlier in 0..=at { @positions[earlier] == (old @positions)[earlier] }
 
+  // A new cause changes who pays, and never how much there is to pay.
+  claim @position().spent == (old self).position().spent
+  claim @position().unbought == (old self).position().unbought
+
+  proof totals_follow_the_changes(self, @changes.size)
   revised = Change { ..@changes[at], reason: :cause(cause) }
   replayed = replay(step(@positions[at], revised), @changes[at + 1..])
   @changes[at] = revised
   @positions.truncate(at + 1)
   @positions.append(replayed)
+  proof totals_follow_the_changes(self, @changes.size)
+}
+
+pub spec fn Ledger.with_cause(self, at: Size, cause: Cause) -> [Change] {
+  require at < @changes.size
+
+  @changes.with_item_at(at, Change { ..@changes[at], reason: :cause(cause) })
 }
 
 // Returns `start`, and then the position after each change.
@@ -100,6 +109,7 @@ pub proof fn totals_follow_the_changes(ledger: Ledger, count: Size) {
   spec now = ledger.positions[count]
   spec changes = ledger.changes[..count]
   claim now.spent == opening.spent + changes.sum(change => change.spent)
+  claim now.unbought == opening.unbought - changes.sum(change => change.budgeted)
   claim now.original == opening.original
   claim now.scope_changes + now.allowance_changes
     == opening.scope_changes

@@ -59,3 +59,11 @@ test "later costs can draw on savings that went to a fund" {
   expect position.buy(80, :cause(:risk(:buyout))) == Routing { ..nobody, funds: [-20] }
   expect position.buy(170, :cause(:risk(:weather))) == Routing { ..nobody, funds: [70] }
 }
+
+test "a fund is repaid a draw that it made from deposited savings" {
+  funds = [FundTerms { name: "first", amount: 1 }, FundTerms { name: "second", amount: 0 }]
+  var position = Position.opening(1000, funds, 1)
+  expect position.buy(1, :cause(:risk(:buyout))).funds == [0, -99]
+  expect position.buy(102, :cause(:risk(:buyout))).funds == [1, 1]
+  expect position.buy(99, :cause(:risk(:buyout))).funds == [0, -1]
+}

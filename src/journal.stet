@@ -1,0 +1,112 @@
+// Reads a journal, which has a contract and then the job's events, one to a line, and enters it in
+// an account. README.md describes the lines.
+import ./gmp/account { Account, Revision }
+import ./gmp/contingency { FundTerms }
+import ./gmp/contract { Contract }
+import ./gmp/refusals { Refusal }
+import ./gmp/statement { Rates }
+import ./words { Malformed }
+
+pub data Job { account: Account, revisions: List<Revision> }
+pub data BadLine { number: Int, message: Text }
+
+data Line { number: Int, words: List<Str> } where words.size > 0
+
+table Verb   | is_term: Bool | operands: Str {
+  contract   | true          | "fee PERCENT contractor_share PERCENT"
+  budget     | true          | "NAME AMOUNT"
+  allowance  | true          | "NAME AMOUNT"
+  fund       | true          | "NAME AMOUNT [excludes RISK...]"
+  savings    | true          | "to FUND"
+  award      | false         | "BUDGET_LINE PRICE [CAUSE]"
+  settle     | false         | "ALLOWANCE PRICE"
+  cost       | false         | "NAME AMOUNT CAUSE"
+  credit     | false         | "NAME AMOUNT CAUSE from BUDGET_LINE"
+  approve    | false         | "NAME"
+  reclassify | false         | "NAME CAUSE"
+}
+
+pub fn read(text: Str) -> Job {
+  lines = lines_of(text)
+  first = lines.first() else fail BadLine { number: 1, message: Verb.contract.usage() }
+  var terms = on_line(first, () => Contract(read_rates(first.words)))
+  first_event = lines.find_where(line => not is_term(line.words[0])) else lines.size
+  for line in lines[1..first_event] { on_line(line, () => add_term(edit terms, line.words)) }
+
+  var job = Job { account: Account(terms), revisions: [] }
+  for line in lines[first_event..] { on_line(line, () => job.enter(line.words)) }
+  job
+}
+
+// Leaves out blank lines and comments. A comment starts at a word that begins with #.
+fn lines_of(text: Str) -> List<Line> {
+  var lines = List<Line>()
+  for index, line in text.trim_prefix("\u{feff}").lines() {
+    var parts = line.words().list()
+    if parts.find_where(word => word.starts_with("#")) is some(at) { parts.truncate(at) }
+    if parts.size > 0 { lines.push(Line { number: index + 1, words: parts }) }
+  }
+
+  lines
+}
+
+fn is_term(word: Str) -> Bool { Verb.from_name(word) is some(verb) and verb.is_term }
+
+fn on_line<T>(line: Line, action: fn() -> T fails Malformed | Refusal) -> T {
+  action() catch e {
+    message = match e {
+      Malformed(malformed) => malformed.message
+      Refusal(refusal) => "{refusal}"
+    }
+
+    fail BadLine { number: line.number, message }
+  }
+}
+
+fn read_rates(line: [Str]) -> Rates {
+  ["contract", "fee", fee, "contractor_share", share] = line
+    else fail Malformed { message: Verb.contract.usage() }
+  Rates { fee: words.percent(fee), contractor_share: words.percent(share) }
+}
+
+fn add_term(edit terms: Contract, line: [Str]) {
+  match line {
+    ["budget", name, amount] => terms.add_budget_line(name, words.amount(amount))
+    ["allowance", name, amount] => terms.add_allowance(name, words.amount(amount))
+    ["fund", name, amount] => terms.add_fund(FundTerms { name, amount: words.amount(amount) })
+    ["fund", name, amount, "excludes", _, ..] => {
+      excludes = line[4..].map(word => words.risk(word))
+      terms.add_fund(FundTerms { name, amount: words.amount(amount), excludes })
+    }
+    ["savings", "to", fund] => terms.send_savings_to(fund)
+    ["contract", ..] => fail Malformed { message: "a journal has only one contract" }
+    else => fail misspelled(line[0])
+  }
+}
+
+fn Job.enter(edit self, line: [Str]) {
+  match line {
+    ["award", name, price] => @account.award(name, words.amount(price))
+    ["award", name, price, cause] => @account.award(name, words.amount(price), words.cause(cause))
+    ["settle", name, price] => @account.settle(name, words.amount(price))
+    ["cost", name, amount, cause] =>
+      @account.add_cost(name, words.amount(amount), words.cause(cause))
+    ["credit", name, amount, cause, "from", subcontract] => {
+      @account.add_credit(name, words.amount(amount), words.cause(cause), subcontract)
+    }
+    ["approve", name] => @revisions.push(@account.approve(name))
+    ["reclassify", name, cause] => @revisions.push(@account.reclassify(name, words.cause(cause)))
+    [verb, ..] if is_term(verb) => fail Malformed {
+      message: "{verb} is part of the contract, which can't change after the first event",
+    }
+    else => fail misspelled(line[0])
+  }
+}
+
+fn misspelled(first_word: Str) -> Malformed {
+  if Verb.from_name(first_word) is some(verb) { return Malformed { message: verb.usage() } }
+  verbs = Verb.all.map(verb => verb.name).join(", ")
+  Malformed { message: "{first_word} isn't one of {verbs}" }
+}
+
+fn Verb.usage(self) -> Text { "expected: {@name} {@operands}" }

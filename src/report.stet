@@ -1,0 +1,123 @@
+// Lays out an account as plain text.
+import unicode { Align }
+import ./gmp/account { Revision }
+import ./gmp/contingency { Fund }
+import ./gmp/ledger { Ledger }
+import ./gmp/money { Usd }
+import ./gmp/routing { Routing }
+import ./gmp/statement { Statement }
+import ./journal { Job }
+import ./words { cause_name }
+
+pub fn render(job: Job) -> Text {
+  books = job.account.ledger
+  funds = books.position().funds
+  var sections = job.revisions.map(revision => revision_section(revision, funds))
+  if books.changes.size > 0 { sections.push(entry_table(books)) }
+  if funds.size > 0 { sections.push(fund_table(funds)) }
+  sections.push(statement_table(job.account.statement()))
+  sections.join("\n")
+}
+
+fn revision_section(revision: Revision, funds: [Fund]) -> Text {
+  Revision { name, old_cause, new_cause, before, after, rerouted } = revision
+  heading = "Reclassified {name} from {cause_name(old_cause)} to {cause_name(new_cause)}"
+  figures: List<List<Text>> = [
+    ["", "Before", "After", "Change"],
+    comparison("Ceiling", before.ceiling, after.ceiling),
+    comparison("Fee", before.fee, after.fee),
+    comparison("Owner's savings", before.owner_savings, after.owner_savings),
+    comparison("Contractor's savings", before.contractor_savings, after.contractor_savings),
+    comparison("Contractor absorbs", before.absorbed, after.absorbed),
+  ]
+
+  var moves = List<List<Text>>()
+  for entry in rerouted {
+    moves.push(["  {entry.name}", "was", bearers(entry.before, funds)])
+    moves.push(["", "now", bearers(entry.after, funds)])
+  }
+
+  // The heading goes through a table too, since that replaces any control characters in a name.
+  unicode.format_table([[heading]], []) + figure_table(figures) + unicode.format_table(moves, [])
+}
+
+fn comparison(label: Str, before: Usd, after: Usd) -> List<Text> {
+  row("  {label}", [before, after, after - before])
+}
+
+fn entry_table(books: Ledger) -> Text {
+  var rows: List<List<Text>> = [["Entry", "Cause", "Spent", "Difference", "Borne by"]]
+  for at, change in books.changes {
+    reason: Text = match change.reason {
+      :settled_allowance => "allowance"
+      :cause(cause) => cause_name(cause)
+    }
+
+    borne_by = bearers(books.routing(at), books.position().funds)
+    rows.push([change.name, reason, dollars(change.spent), dollars(change.difference()), borne_by])
+  }
+
+  unicode.format_table(rows, [:left, :left, :right, :right])
+}
+
+fn bearers(routing: Routing, funds: [Fund]) -> Text {
+  var parts = List<Text>()
+  if routing.ceiling != 0 { parts.push("ceiling {dollars(routing.ceiling)}") }
+  for at, drawn in routing.funds {
+    if drawn != 0 { parts.push("{funds[at].terms.name} fund {dollars(drawn)}") }
+  }
+
+  if routing.set_aside != 0 { parts.push("savings {dollars(routing.set_aside)}") }
+  if routing.contractor != 0 { parts.push("contractor {dollars(routing.contractor)}") }
+  if parts.is_empty() { "nobody" } else { parts.join("; ") }
+}
+
+fn fund_table(funds: [Fund]) -> Text {
+  var rows: List<List<Text>> = [["Fund", "Opening", "Savings in", "Drawn", "Balance"]]
+  for fund in funds {
+    drawn = fund.terms.amount + fund.deposited - fund.balance
+    rows.push(row(fund.terms.name, [fund.terms.amount, fund.deposited, drawn, fund.balance]))
+  }
+
+  figure_table(rows)
+}
+
+fn statement_table(totals: Statement) -> Text {
+  figure_table([
+    row("Ceiling", [totals.ceiling]),
+    row("  As signed", [totals.original_ceiling]),
+    row("  Approved scope changes", [totals.scope_changes]),
+    row("  Settled allowances", [totals.allowance_changes]),
+    row("  Fee on those changes", [totals.fee_change]),
+    [],
+    row("Spent", [totals.spent]),
+    row("  Paid by the owner", [totals.reimbursed]),
+    row("  Absorbed by the contractor", [totals.absorbed]),
+    row("    of which unapproved scope", [totals.unapproved]),
+    [],
+    row("Savings, if the rest goes to budget", [totals.savings]),
+    row("  Owner's share", [totals.owner_savings]),
+    row("  Contractor's share", [totals.contractor_savings]),
+    [],
+    row("Owner's final price, on the same basis", [totals.owner_total]),
+    row("  Costs so far", [totals.reimbursed]),
+    row("  Still to award or settle", [totals.unbought]),
+    row("  Fee", [totals.fee]),
+    row("  Contractor's share of savings", [totals.contractor_savings]),
+  ])
+}
+
+// Lays out rows that have a label and then figures.
+fn figure_table(rows: [List<Text>]) -> Text {
+  var alignments = List.filled(rows[0].size, Align.right)
+  alignments[0] = :left
+  unicode.format_table(rows, alignments)
+}
+
+fn row(label: Str, amounts: [Usd]) -> List<Text> {
+  var cells: List<Text> = [label]
+  for amount in amounts { cells.push(dollars(amount)) }
+  cells
+}
+
+fn dollars(amount: Usd) -> Text { amount.text().with_commas() }

@@ -20,6 +20,7 @@ pub type Account {
   claim every name, amount in @unawarded { @contract.budget.get(name) == amount }
   claim every name, amount in @unsettled { @contract.allowances.get(name) == amount }
   claim @ledger.position().unbought == @unawarded.values().sum() + @unsettled.values().sum()
+  claim every pub method { identical(@contract, old @contract) }
   claim every pub method {
     if fails { identical(self, old self) }
   }
@@ -113,6 +114,7 @@ fn Account.is_taken(self, name: Str) -> Bool {
 // replayed.
 pub fn Account.reclassify(edit self, name: Str, cause: Cause) -> Revision {
   claim @ledger.positions[0] == old @ledger.positions[0]
+  claim @ledger.find(name) == (old @ledger).find(name)
   claim if succeeds {
     @ledger.find(name) is some(at) and @ledger.changes == (old @ledger).with_cause(at, cause)
   }
@@ -131,6 +133,12 @@ pub fn Account.reclassify(edit self, name: Str, cause: Cause) -> Revision {
 
 // Records the owner's approval of a scope change that was entered without it.
 pub fn Account.approve(edit self, name: Str) -> Revision {
+  claim if succeeds {
+    @ledger.find(name) is some(at)
+      and (old @ledger).changes[at].reason == :cause(:unapproved_scope)
+      and @ledger.changes == (old @ledger).with_cause(at, :approved_scope)
+  }
+
   (_, cause) = @find_cause(name)
   if cause is not :unapproved_scope { fail Refusal.not_awaiting_approval(name) }
   @reclassify(name, :approved_scope)

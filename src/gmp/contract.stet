@@ -16,6 +16,9 @@ pub type Contract {
   claim @total
     == @budget.values().sum() + @allowances.values().sum() + @funds.sum(fund => fund.amount)
   claim if @savings_fund is some(at) { at < @funds.size }
+  claim every pub method {
+    if fails { identical(self, old self) }
+  }
 
 pub fn Contract.new(rates: Rates) -> Contract { Contract { rates } }
 
@@ -59,4 +62,8 @@ internal spec fn Contract.opens_with(self, position: Position) -> Bool {
     and position.scope_changes == 0
     and position.allowance_changes == 0
     and position.spent == 0
+    and position.funds.size == @funds.size
+    and every at, fund in position.funds {
+      fund.balance == @funds[at].amount and fund.terms.excludes == @funds[at].excludes
+    }
 }

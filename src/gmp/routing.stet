@@ -124,3 +124,10 @@ pub fn Routing.between(before: Position, after: Position) -> Routing {
     contractor: after.absorbed - before.absorbed,
   }
 }
+
+pub proof fn the_parts_make_the_difference(position: Position, change: Change) {
+  claim if Routing.between(position, position.after(change)) returns parts {
+    parts.ceiling + parts.funds.sum() + parts.set_aside + parts.contractor
+      == change.spent - change.budgeted
+  }
+}

@@ -18,3 +18,18 @@ SPEC.md leaves these open. Each has the answer that the program gives today.
 5. The owner never pays more than the ceiling, and the two shares add up to the savings.
 6. After a cause is reclassified, the account is as if that cause had been entered from the start.
 7. An entry that's refused changes nothing.
+
+## Other rules
+- The fee is rounded once, on the total, to the nearest cent, and a half goes up.
+- The contractor's share of the savings is rounded down, so the owner gets an odd cent.
+- An award counts as spent in full. There are no progress payments or retainage.
+- A budget line is awarded once, and an allowance is settled once. A settlement has no cause to change.
+- Budget lines, allowances, costs and credits share one set of names, in which case matters.
+- An entry keeps its place when it's reclassified or approved. To withdraw an approval, reclassify it.
+- No event changes an entry's amount. To correct one, edit its line in the journal.
+- A subcontract's credits can't come to more than its price. Each has its own cause, which doesn't
+  change when the award's does.
+- An entry or a new cause is refused if, at any point, the owner would have paid less than nothing.
+- An amount has no sign, at most two places, and commas only between thousands. It may begin with $.
+- A percentage is from 0% to 100%, with at most four places.
+- All of an account's amounts together may be at most 10^16 dollars, so that its totals fit in 64 bits.

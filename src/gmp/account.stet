@@ -38,6 +38,8 @@ pub data Revision {
 pub data Rerouted { name: Text, before: Routing, after: Routing }
 
 pub fn Account.new(contract: Contract) -> Account {
+  claim identical(result.contract, contract) and result.ledger.changes.is_empty()
+
   Account {
     contract,
     ledger: Ledger(contract.opening()),
@@ -170,6 +172,7 @@ pub fn Account.statement(self) -> Statement {
   claim result.ceiling - result.fee
     == @contract.total + @ledger.changes.sum(change => change.ceiling_move())
   claim 0 <= result.owner_total <= result.ceiling
+  claim result.describes(@ledger.position()) and result.follows(@contract.rates)
 
   proof totals_follow_the_changes(@ledger, @ledger.changes.size)
   Statement(@ledger.position(), @contract.rates)

@@ -16,11 +16,17 @@ pub type Contract {
   claim @total
     == @budget.values().sum() + @allowances.values().sum() + @funds.sum(fund => fund.amount)
   claim if @savings_fund is some(at) { at < @funds.size }
+  claim every pub method { @rates == old @rates }
   claim every pub method {
     if fails { identical(self, old self) }
   }
 
-pub fn Contract.new(rates: Rates) -> Contract { Contract { rates } }
+pub fn Contract.new(rates: Rates) -> Contract {
+  claim result.rates == rates and result.savings_fund is none
+  claim result.budget.is_empty() and result.allowances.is_empty() and result.funds.is_empty()
+
+  Contract { rates }
+}
 
 pub fn Contract.add_budget_line(edit self, name: Str, amount: Amount) {
   if @has_estimate(name) { fail Refusal.name_taken(name) }

@@ -20,6 +20,10 @@ const hundred_percent: Points = 100
 pub fn percent_of(amount: Amount, percent: Percent, rounding: Round) -> Amount {
   claim result <= amount
   claim (result.units * 1_000_000 - amount.units * percent.units).abs() < 1_000_000
+  claim if rounding is :down { result.units == amount.units * percent.units / 1_000_000 }
+  claim if rounding is :half_up {
+    result.units == (amount.units * percent.units + 500_000) / 1_000_000
+  }
 
   amount.mul_div(percent.units, hundred_percent.units, rounding) else never
 }

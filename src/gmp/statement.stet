@@ -27,8 +27,34 @@ pub data Statement {
   owner_total: Usd,  // costs, the fee and the contractor's share
 }
 
+// The two fees are to the nearest cent, and the contractor's share is rounded down. A percentage's
+// units are millionths of the whole.
+pub spec fn Statement.follows(self, rates: Rates) -> Bool {
+  signed = @original_ceiling - (@fee - @fee_change)
+  @fee.units == ((@ceiling - @fee).units * rates.fee.units + 500_000) / 1_000_000
+    and (@fee - @fee_change).units == (signed.units * rates.fee.units + 500_000) / 1_000_000
+    and @contractor_savings.units == @savings.units * rates.contractor_share.units / 1_000_000
+    and @owner_savings == @savings - @contractor_savings
+    and @owner_total == @reimbursed + @unbought + @fee + @contractor_savings
+}
+
+// Each figure that doesn't depend on the rates is the position's own.
+pub spec fn Statement.describes(self, position: Position) -> Bool {
+  @original_ceiling - (@fee - @fee_change) == position.original
+    and @scope_changes == position.scope_changes
+    and @allowance_changes == position.allowance_changes
+    and @ceiling - @fee == position.original + position.scope_changes + position.allowance_changes
+    and @spent == position.spent
+    and @reimbursed == position.reimbursed
+    and @absorbed == position.absorbed
+    and @unapproved == position.unapproved
+    and @unbought == position.unbought
+    and @savings == position.set_aside + position.funds.sum(fund => fund.balance)
+}
+
 pub fn Statement.new(position: Position, rates: Rates) -> Statement {
   require position.cost_ceiling() >= 0
+  claim result.describes(position) and result.follows(rates)
   claim result.reimbursed + result.absorbed == result.spent and result.spent == position.spent
   claim result.ceiling
     == result.original_ceiling + result.scope_changes + result.allowance_changes + result.fee_change

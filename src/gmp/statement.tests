@@ -45,3 +45,8 @@ test "an odd cent of savings goes to the owner" {
   statement = Statement(job(0, 0.03), Rates { fee: 0, contractor_share: 50 })
   expect statement.owner_savings == 0.02 and statement.contractor_savings == 0.01
 }
+
+test "every place of a rate counts" {
+  statement = Statement(job(9_000_000, 1_000_000), Rates { fee: 3.1259, contractor_share: 33.3333 })
+  expect statement.fee == 312_590 and statement.contractor_savings == 333_333
+}

@@ -23,6 +23,13 @@ pub fn Fund.available(self, risk: Risk) -> Usd {
   if @terms.excludes.has(risk) { 0 } else { @balance }
 }
 
+// Whatever this fund has gained or lost since `before` is booked to the one risk.
+pub spec fn Fund.differs_only_in(self, risk: Risk, before: Fund) -> Bool {
+  @deposited == before.deposited
+    and @paid.get(risk) - before.paid.get(risk) == before.balance - @balance
+    and every other: Risk { other == risk or @paid.get(other) == before.paid.get(other) }
+}
+
 pub fn Fund.deposit(edit self, amount: Amount) {
   @deposited += amount
   @balance += amount
@@ -70,6 +77,8 @@ pub fn draw(edit funds: List<Fund>, risk: Risk, cost: Amount) -> Amount {
     }
   }
 
+  claim every at, fund in funds { fund.differs_only_in(risk, (old funds)[at]) }
+
   var rest = cost
   for edit fund in funds { rest = fund.pay(risk, rest) }
   rest
@@ -78,10 +87,24 @@ pub fn draw(edit funds: List<Fund>, risk: Risk, cost: Amount) -> Amount {
 // Undoes a risk's draws, last fund first, and returns the part of the credit that's left over.
 pub fn repay(edit funds: List<Fund>, risk: Risk, credit: Amount) -> Amount {
   claim result <= credit
+  claim result == max(credit - (old funds).sum(fund => fund.paid.get(risk)), 0)
   claim funds.sum(fund => fund.balance) == (old funds).sum(fund => fund.balance) + (credit - result)
   claim funds.size == (old funds).size
   claim every at, fund in funds {
     fund.terms == (old funds)[at].terms and fund.balance >= (old funds)[at].balance
+  }
+
+  claim every at, fund in funds { fund.differs_only_in(risk, (old funds)[at]) }
+
+  // A credit never passes over a fund that has paid for the risk.
+  claim if result > 0 {
+    every fund in funds { fund.paid.get(risk) == 0 }
+  }
+
+  claim every at, fund in funds {
+    if fund.balance > (old funds)[at].balance {
+      every later in at + 1..funds.size { funds[later].paid.get(risk) == 0 }
+    }
   }
 
   var rest = credit

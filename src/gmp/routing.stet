@@ -113,6 +113,13 @@ fn Position.post(edit self, change: Change) {
 // A routing is read from the balances, so it can't disagree with them.
 pub fn Routing.between(before: Position, after: Position) -> Routing {
   require before.funds.size == after.funds.size
+  claim after.cost_ceiling() == before.cost_ceiling() + result.ceiling
+  claim after.absorbed == before.absorbed + result.contractor
+  claim after.set_aside == before.set_aside - result.set_aside
+  claim result.funds.size == before.funds.size
+  claim every at, part in result.funds {
+    after.funds[at].balance == before.funds[at].balance - part
+  }
 
   Routing {
     ceiling: after.cost_ceiling() - before.cost_ceiling(),
@@ -126,7 +133,7 @@ pub fn Routing.between(before: Position, after: Position) -> Routing {
 }
 
 pub proof fn the_parts_make_the_difference(position: Position, change: Change) {
-  claim if Routing.between(position, position.after(change)) returns parts {
+  claim if position.after(change) returns next and Routing.between(position, next) returns parts {
     parts.ceiling + parts.funds.sum() + parts.set_aside + parts.contractor
       == change.spent - change.budgeted
   }

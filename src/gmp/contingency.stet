@@ -54,6 +54,12 @@ fn Fund.recover(edit self, risk: Risk, credit: Amount) -> Amount {
 // Draws a cost from the funds, first to last, and returns what none of them could pay.
 pub fn draw(edit funds: List<Fund>, risk: Risk, cost: Amount) -> Amount {
   claim result <= cost
+  claim result == max(
+    cost - (old funds).sum(fund => if fund.terms.excludes.has(risk) { 0 } else { fund.balance }),
+    0,
+  )
+  claim funds.sum(fund => fund.paid.get(risk))
+    == (old funds).sum(fund => fund.paid.get(risk)) + (cost - result)
   claim funds.sum(fund => fund.balance) == (old funds).sum(fund => fund.balance) - (cost - result)
   claim funds.size == (old funds).size
   claim every at, fund in funds {
@@ -87,6 +93,8 @@ pub fn draw(edit funds: List<Fund>, risk: Risk, cost: Amount) -> Amount {
 // Undoes a risk's draws, last fund first, and returns the part of the credit that's left over.
 pub fn repay(edit funds: List<Fund>, risk: Risk, credit: Amount) -> Amount {
   claim result <= credit
+  claim funds.sum(fund => fund.paid.get(risk))
+    == (old funds).sum(fund => fund.paid.get(risk)) - (credit - result)
   claim result == max(credit - (old funds).sum(fund => fund.paid.get(risk)), 0)
   claim funds.sum(fund => fund.balance) == (old funds).sum(fund => fund.balance) + (credit - result)
   claim funds.size == (old funds).size

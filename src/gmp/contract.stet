@@ -1,6 +1,7 @@
 // What the owner and the contractor sign: the rates, budget, allowances and contingency funds.
+import ./causes { ByRisk }
 import ./contingency { FundTerms }
-import ./money { Amount, add_turnover }
+import ./money { Amount, add_turnover, max_turnover }
 import ./refusals { Refusal }
 import ./routing { Position }
 import ./statement { Rates }
@@ -16,6 +17,12 @@ pub type Contract {
   claim @total
     == @budget.values().sum() + @allowances.values().sum() + @funds.sum(fund => fund.amount)
   claim if @savings_fund is some(at) { at < @funds.size }
+  claim every at, fund in @funds {
+    every earlier in 0..at { @funds[earlier].name != fund.name }
+  }
+
+  claim every name, _ in @budget { not @allowances.has(name) }
+  claim @total <= max_turnover
   claim every pub method { @rates == old @rates }
   claim every pub method {
     if fails { identical(self, old self) }
@@ -29,6 +36,14 @@ pub fn Contract.new(rates: Rates) -> Contract {
 }
 
 pub fn Contract.add_budget_line(edit self, name: Str, amount: Amount) {
+  claim succeeds == (old self).has_room_for(name, amount)
+  claim if succeeds { @budget.get(name) == amount }
+  claim every other: Text {
+    other == name or @budget.get(other) == (old @budget).get(other)
+  }
+
+  claim identical(self, Contract { ..old self, budget: @budget, total: @total })
+
   if @has_estimate(name) { fail Refusal.name_taken(name) }
   @total = add_turnover(@total, amount) else fail Refusal.too_much_money
   @budget[name] = amount
@@ -36,13 +51,31 @@ pub fn Contract.add_budget_line(edit self, name: Str, amount: Amount) {
 
 // Adds a placeholder for work whose real price will move the ceiling.
 pub fn Contract.add_allowance(edit self, name: Str, amount: Amount) {
+  claim succeeds == (old self).has_room_for(name, amount)
+  claim if succeeds { @allowances.get(name) == amount }
+  claim every other: Text {
+    other == name or @allowances.get(other) == (old @allowances).get(other)
+  }
+
+  claim identical(self, Contract { ..old self, allowances: @allowances, total: @total })
+
   if @has_estimate(name) { fail Refusal.name_taken(name) }
   @total = add_turnover(@total, amount) else fail Refusal.too_much_money
   @allowances[name] = amount
 }
 
+spec fn Contract.has_room_for(self, name: Str, amount: Amount) -> Bool {
+  not @budget.has(name) and not @allowances.has(name) and @total + amount <= max_turnover
+}
+
 // Costs draw on the funds in the order that they're added.
 pub fn Contract.add_fund(edit self, fund: FundTerms) {
+  claim fails
+    == ((old @funds).any(other => other.name == fund.name)
+      or old @total + fund.amount > max_turnover)
+  claim if succeeds { @funds == old @funds + [fund] }
+  claim identical(self, Contract { ..old self, funds: @funds, total: @total })
+
   if @funds.any(other => other.name == fund.name) { fail Refusal.name_taken(fund.name) }
   @total = add_turnover(@total, fund.amount) else fail Refusal.too_much_money
   @funds.push(fund)
@@ -50,6 +83,10 @@ pub fn Contract.add_fund(edit self, fund: FundTerms) {
 
 // Has savings top up a fund, where later costs can draw on them. Otherwise they're set aside.
 pub fn Contract.send_savings_to(edit self, name: Str) {
+  claim succeeds == (old @savings_fund is none and @funds.any(fund => fund.name == name))
+  claim if succeeds { @savings_fund is some(at) and @funds[at].name == name }
+  claim identical(self, Contract { ..old self, savings_fund: @savings_fund })
+
   if @savings_fund is not none { fail Refusal.savings_fund_chosen }
   at = @funds.find_where(fund => fund.name == name) else fail Refusal.no_such_fund(name)
   @savings_fund = at
@@ -68,8 +105,19 @@ internal spec fn Contract.opens_with(self, position: Position) -> Bool {
     and position.scope_changes == 0
     and position.allowance_changes == 0
     and position.spent == 0
-    and position.funds.size == @funds.size
+    and position.absorbed == 0
+    and position.unapproved == 0
+    and position.set_aside == 0
+    and position.absorbed_risks == ByRisk()
+    and @governs(position)
     and every at, fund in position.funds {
-      fund.balance == @funds[at].amount and fund.terms.excludes == @funds[at].excludes
+      fund.balance == @funds[at].amount and fund.deposited == 0 and fund.paid == ByRisk()
     }
+}
+
+// The position has this contract's funds, in order, and sends savings to the one that it names.
+pub spec fn Contract.governs(self, position: Position) -> Bool {
+  position.savings_fund == @savings_fund
+    and position.funds.size == @funds.size
+    and every at, fund in position.funds { fund.terms == Frozen.of(@funds[at]) }
 }

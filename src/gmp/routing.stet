@@ -48,7 +48,7 @@ pub fn Position.cost_ceiling(self) -> Usd { @original + @scope_changes + @allowa
 pub fn Position.after(self, change: Change) -> Position {
   claim result.spent == @spent + change.spent
   claim result.unbought == @unbought - change.budgeted
-  claim result.original == @original
+  claim result.original == @original and result.savings_fund == @savings_fund
   claim result.scope_changes + result.allowance_changes
     == @scope_changes + @allowance_changes + change.ceiling_move()
 

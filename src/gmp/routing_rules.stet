@@ -124,6 +124,27 @@ pub proof fn a_change_is_booked_to_its_own_risk(before: Position, change: Change
   }
 }
 
+// What the contractor and the funds have paid for a risk and not been repaid, in cents.
+pub spec fn borne_for(position: Position, risk: Risk) -> Int {
+  (position.absorbed_risks.get(risk) + position.funds.sum(fund => fund.paid.get(risk))).units
+}
+
+pub proof fn a_risk_is_borne_until_it_is_repaid(before: Position, change: Change, risk: Risk) {
+  spec difference = if change.reason == :cause(:risk(risk)) {
+    (change.spent - change.budgeted).units
+  } else {
+    0
+  }
+
+  claim if before.after(change) returns after {
+    borne_for(after, risk) == max(borne_for(before, risk) + difference, 0)
+  }
+
+  if change.reason != :cause(:risk(risk)) {
+    a_change_is_booked_to_its_own_risk(before, change, risk)
+  }
+}
+
 // The rest are the harms that no routing may do, whatever the table says.
 pub proof fn savings_that_were_set_aside_are_never_spent(before: Position, change: Change) {
   claim if before.after(change) returns after { after.set_aside >= before.set_aside }

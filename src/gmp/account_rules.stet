@@ -1,0 +1,55 @@
+// Rules about a whole job, at each point in it. `count` is how many entries have been made by then.
+import ./account { Account }
+import ./causes { Risk }
+import ./changes { Change, Reason }
+import ./routing_rules { a_risk_is_borne_until_it_is_repaid, borne_for }
+
+pub proof fn the_funds_stay_as_the_contract_gives_them(job: Account, count: Size) {
+  require count <= job.ledger.changes.size
+  claim job.contract.governs(job.ledger.positions[count])
+
+  if count > 0 { the_funds_stay_as_the_contract_gives_them(job, count - 1) }
+}
+
+spec fn differences(changes: [Change], reason: Reason) -> Int {
+  changes.sum(change => if change.reason == reason {
+    (change.spent - change.budgeted).units
+  } else {
+    0
+  })
+}
+
+spec fn overruns(changes: [Change], reason: Reason) -> Int {
+  changes.sum(change => if change.reason == reason {
+    max((change.spent - change.budgeted).units, 0)
+  } else {
+    0
+  })
+}
+
+pub proof fn scope_and_allowances_are_totaled_apart(job: Account, count: Size) {
+  require count <= job.ledger.changes.size
+
+  spec now = job.ledger.positions[count]
+  spec changes = job.ledger.changes[..count]
+  claim now.scope_changes.units == differences(changes, :cause(:approved_scope))
+  claim now.allowance_changes.units == differences(changes, :settled_allowance)
+  claim now.unapproved.units == overruns(changes, :cause(:unapproved_scope))
+
+  if count > 0 { scope_and_allowances_are_totaled_apart(job, count - 1) }
+}
+
+// Nobody is charged for a risk beyond its overruns, or repaid for it beyond its savings.
+pub proof fn a_risk_is_borne_for_what_it_cost(job: Account, count: Size, risk: Risk) {
+  require count <= job.ledger.changes.size
+
+  spec now = job.ledger.positions[count]
+  spec changes = job.ledger.changes[..count]
+  spec borne = borne_for(now, risk)
+  claim differences(changes, :cause(:risk(risk))) <= borne <= overruns(changes, :cause(:risk(risk)))
+
+  if count > 0 {
+    a_risk_is_borne_for_what_it_cost(job, count - 1, risk)
+    a_risk_is_borne_until_it_is_repaid(job.ledger.positions[count - 1], changes[count - 1], risk)
+  }
+}

@@ -1,0 +1,182 @@
+// Turns generated values into jobs, for the tests of the library and of the command.
+import ./account { Account, Revision }
+import ./causes { Cause, Risk }
+import ./contingency { FundTerms }
+import ./contract { Contract }
+import ./money { Amount, Usd }
+import ./statement { Rates }
+
+pub data Estimate { name: Text, amount: Amount }
+
+pub data Terms {
+  rates: Rates,
+  budget: List<Estimate>,
+  allowances: List<Estimate>,
+  funds: List<FundTerms>,
+  savings_fund: Text?,
+}
+
+pub type Event =
+  | award(Text, Amount, Cause?)
+  | settle(Text, Amount)
+  | cost(Text, Amount, Cause)
+  | credit(Text, Amount, Cause, Text)
+  | approve(Text)
+  | reclassify(Text, Cause)
+
+pub data Draw {
+  rates: Rates,
+  unit: Unit,
+  third_risk: Risk,
+  funds: [DrawnFund; 4],
+  funds_left_out: Int where 0 <= it <= 4,
+  savings_fund: Slot?,
+  steps: [Step; 24],
+}
+
+// Amounts are small multiples of one unit, so that they often tie. With the largest unit, most jobs
+// run into the limit on their amounts.
+table Unit | cents: Int {
+  cent     | 1
+  odd      | 7_654_321
+  vast     | 500_000_000_000_000
+}
+
+type Units = Int where 0 <= it <= 200
+type Slot = Int where 0 <= it <= 3
+
+// With only three risks in a job, a saving often meets a cost that has the same cause.
+type FewRisks = buyout | weather | third
+type FewCauses = buyout | weather | third | approved | unapproved
+
+data DrawnFund { amount: Units, excludes: [FewRisks?; 3] }
+
+// A u8 picks one of the names that the job has used.
+type Step =
+  | award(Slot, Units, FewCauses?)
+  | settle(Slot, Units)
+  | cost(Units, FewCauses)
+  | credit(u8, Units, FewCauses)
+  | approve(u8)
+  | reclassify(u8, FewCauses)
+  | misnamed(Verb, u8, u8, Units)
+
+type Verb = award | settle | cost | credit | approve | reclassify
+
+fn Draw.amount(self, units: Int) -> Amount { Usd.units(units * @unit.cents) }
+
+fn Draw.risk(self, few: FewRisks) -> Risk {
+  match few {
+    :buyout => :buyout
+    :weather => :weather
+    :third => @third_risk
+  }
+}
+
+fn Draw.cause(self, few: FewCauses) -> Cause {
+  match few {
+    :buyout => :risk(:buyout)
+    :weather => :risk(:weather)
+    :third => :risk(@third_risk)
+    :approved => :approved_scope
+    :unapproved => :unapproved_scope
+  }
+}
+
+pub fn Draw.terms(self) -> Terms {
+  funds = List.filled_by(4 - @funds_left_out, at => FundTerms {
+    name: "pot{at}",
+    amount: @amount(@funds[at].amount),
+    excludes: @funds[at].excludes.filter_map(few => @risk(try few)),
+  })
+
+  Terms {
+    rates: @rates,
+    budget: List.filled_by(4, at => Estimate { name: "line{at}", amount: @amount(40 + 50 * at) }),
+    allowances: List.filled_by(4, at => Estimate { name: "item{at}", amount: @amount(60 * at) }),
+    funds,
+    savings_fund: if @savings_fund is some(at) and at < funds.size { "pot{at}" } else { none },
+  }
+}
+
+// Some of these will be refused.
+pub fn Draw.events(self) -> List<Event> {
+  var events = List<Event>(), awards = List<Text>(), entries = List<Text>(), scope = List<Text>()
+  for at, step in @steps {
+    event: Event = match step {
+      :award(slot, units, why) => :award("line{slot}", @amount(units), why.map(few => @cause(few)))
+      :settle(slot, units) => :settle("item{slot}", @amount(units))
+      :cost(units, why) => :cost("cost{at}", @amount(units), @cause(why))
+      :credit(pick, units, why) =>
+        :credit("credit{at}", @amount(units / 2), @cause(why), one_of(awards, pick))
+      :approve(pick) => :approve(one_of(scope, pick))
+      :reclassify(pick, why) => :reclassify(one_of(entries, pick), @cause(why))
+      :misnamed(verb, pick, other, units) => {
+        names = entries + ["line0", "item0", "pot0", "Line0"]
+        any_event(verb, one_of(names, pick), @amount(units), one_of(names, other))
+      }
+    }
+
+    if event is :award(_, _, _) { awards.push_unique(event.name()) }
+    if event.cause() == :unapproved_scope { scope.push_unique(event.name()) }
+    entries.push_unique(event.name())
+    events.push(event)
+  }
+
+  events
+}
+
+fn one_of(names: [Text], pick: u8) -> Text {
+  if names.is_empty() { "line0" } else { names[Int(pick) % names.size] }
+}
+
+fn any_event(verb: Verb, name: Text, amount: Amount, subcontract: Text) -> Event {
+  match verb {
+    :award => :award(name, amount, none)
+    :settle => :settle(name, amount)
+    :cost => :cost(name, amount, :unapproved_scope)
+    :credit => :credit(name, amount, :approved_scope, subcontract)
+    :approve => :approve(name)
+    :reclassify => :reclassify(name, :unapproved_scope)
+  }
+}
+
+pub fn Event.name(self) -> Text {
+  match self {
+    :award(name, _, _) | :settle(name, _) | :cost(name, _, _) | :credit(name, _, _, _) => name
+    :approve(name) | :reclassify(name, _) => name
+  }
+}
+
+// The cause that the event gives its entry.
+pub fn Event.cause(self) -> Cause? {
+  match self {
+    :award(_, _, cause) => cause else :risk(:buyout)
+    :settle(_, _) => none
+    :cost(_, _, cause) | :credit(_, _, cause, _) | :reclassify(_, cause) => cause
+    :approve(_) => :approved_scope
+  }
+}
+
+pub fn open(terms: Terms) -> Account {
+  var signed = Contract(terms.rates)
+  for line in terms.budget { signed.add_budget_line(line.name, line.amount) }
+  for item in terms.allowances { signed.add_allowance(item.name, item.amount) }
+  for fund in terms.funds { signed.add_fund(fund) }
+  if terms.savings_fund is some(name) { signed.send_savings_to(name) }
+  Account(signed)
+}
+
+pub fn enter(edit job: Account, event: Event) -> Revision? {
+  match event {
+    :award(name, price, none) => job.award(name, price)
+    :award(name, price, some(cause)) => job.award(name, price, cause)
+    :settle(name, price) => job.settle(name, price)
+    :cost(name, amount, cause) => job.add_cost(name, amount, cause)
+    :credit(name, amount, cause, subcontract) => job.add_credit(name, amount, cause, subcontract)
+    :approve(name) => return job.approve(name)
+    :reclassify(name, cause) => return job.reclassify(name, cause)
+  }
+
+  none
+}

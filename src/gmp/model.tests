@@ -1,6 +1,8 @@
 // Compares an Account with a slow model of README.md's rules. The model keeps no balances. It lists
 // every payment in cents, and works them all out again from the causes as they now stand.
+import ./account { Rerouted, Revision }
 import ./causes { Cause }
+import ./contingency { FundTerms }
 import ./drawn_jobs { Draw, Event, Terms }
 import ./money { Usd }
 import ./refusals { Refusal }
@@ -186,18 +188,51 @@ fn Model.after(self, event: Event) -> Model {
   Model { terms: @terms, entries, payments: payments_for(@terms, entries) }
 }
 
-fn refusal_of(action: fn() fails Refusal) -> Refusal? {
-  action() catch refusal { return refusal }
-  none
+// Looks at every entry, and not only those from the reclassified one on.
+fn revision_between(before: Model, after: Model, name: Str) -> Revision? {
+  at = try before.find(name)
+  rerouted = after.entries.map(entry => Rerouted {
+    name: entry.name,
+    before: before.routing(entry.name),
+    after: after.routing(entry.name),
+  })
+
+  Revision {
+    name,
+    old_cause: try before.entries[at].cause,
+    new_cause: try after.entries[at].cause,
+    before: before.statement(),
+    after: after.statement(),
+    rerouted: rerouted.filter(entry => entry.before != entry.after),
+  }
+}
+
+fn Model.enter(edit self, event: Event) -> Revision? {
+  before = self
+  self = @after(event)
+  revision_between(before, self, event.name())
+}
+
+type Outcome = accepted(Revision?) | refused(Refusal)
+
+fn outcome_of(action: fn() -> Revision? fails Refusal) -> Outcome {
+  Outcome.accepted(action()) catch refusal { :refused(refusal) }
 }
 
 test "an account agrees with the model after every event" (draw: Draw) {
   var job = drawn_jobs.open(draw.terms()), model = Model { terms: draw.terms() }
   for event in draw.events() {
-    refusal = refusal_of(() => { _ = drawn_jobs.enter(edit job, event) })
-    expect refusal == refusal_of(() => { model = model.after(event) })
+    expect outcome_of(() => drawn_jobs.enter(edit job, event))
+      == outcome_of(() => model.enter(event))
     expect job.statement() == model.statement()
     expect job.ledger.changes.map(change => change.name) == model.entries.map(entry => entry.name)
     for at, entry in model.entries { expect job.ledger.routing(at) == model.routing(entry.name) }
+
+    surpluses = model.payments.filter(payment => payment.is_surplus)
+    for at, fund in job.ledger.position().funds {
+      FundTerms { name, amount, .. } = model.terms.funds[at]
+      expect fund.balance.units == amount.units - paid_by(model.payments, :fund(name))
+      expect fund.deposited.units == -paid_by(surpluses, :fund(name))
+    }
   }
 }

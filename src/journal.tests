@@ -1,3 +1,6 @@
+import ./drawn_journals { Style }
+import ./gmp/drawn_jobs { Draw }
+
 const clinic = """
   contract fee 5% contractor_share 25%
   budget steel 800  # a comment
@@ -59,4 +62,44 @@ test "a mistake is reported with its line" {
 test "a late budget line can't raise the ceiling" {
   expect complaint("award steel 1\nbudget glass 5")
     == "9: budget is part of the contract, which can't change after the first event"
+}
+
+test "each refusal says what's wrong" {
+  expect complaint("budget stone 1") == "8: the name stone is already taken"
+  expect complaint("savings to general") == "8: a fund already receives the savings"
+  expect complaint("award stone 1") == "8: there's no budget line named stone"
+  expect complaint("settle steel 1") == "8: there's no allowance named steel"
+  expect complaint("settle stone 1\nsettle stone 1") == "9: stone has already been settled"
+  expect complaint("credit a 1 weather from steel")
+    == "8: no subcontract has been awarded for steel"
+  expect complaint("award steel 1,000\ncredit a 1,001 weather from steel")
+    == "9: only 1,000.00 is left of that subcontract"
+  expect complaint("approve steel") == "8: no award, cost or credit named steel has been entered"
+  expect complaint("settle stone 1\napprove stone")
+    == "9: stone is an allowance, so it has no cause to change"
+  expect complaint("award steel 1\napprove steel") == "9: steel isn't an unapproved scope change"
+  expect complaint("award steel 900 rework\ncredit a 801 approved_scope from steel")
+    == "9: a would give the owner back more than the owner had paid"
+  expect complaint("{each("budget", "allowance", "fund")} moon 10,000,000,000,000,000")
+    == "8: the amounts add up to more than 10,000,000,000,000,000.00"
+  expect read("contract fee 0% contractor_share 0%\nsavings to a") fails BadLine {
+    number: 2,
+    message: "there's no fund named a",
+  }
+}
+
+test "a journal gives the job that the library's calls give" (draw: Draw, style: Style) {
+  written = drawn_journals.write(draw, style)
+  expect read(written.text) == written.job
+}
+
+test "a journal stops at the line that the library refuses" (draw: Draw, style: Style) {
+  for mistake in drawn_journals.write(draw, style).mistakes {
+    expect first_complaint(mistake.text) == mistake.complaint
+  }
+}
+
+fn first_complaint(text: Str) -> BadLine? {
+  _ = read(text) catch complaint { return complaint }
+  none
 }

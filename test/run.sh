@@ -37,3 +37,11 @@ expect_text err 'no such file or folder'
 
 expect_exit 0 "$PROGRAM" --help
 expect_text out usage
+expect_exit 2 "$PROGRAM" --no-such-option
+
+# A report that can't be written mustn't look like a success.
+if [ -c /dev/full ]; then
+  head -n 5 job > good
+  expect_exit 3 sh -c '"$PROGRAM" good > /dev/full'
+  expect_text err 'the output is incomplete'
+fi

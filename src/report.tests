@@ -1,0 +1,211 @@
+// Reads back what the real command prints for drawn jobs.
+import server/scenarios { run_command }
+import ./drawn_journals { Style, figure, word_for }
+import ./gmp/causes { Risk }
+import ./gmp/drawn_jobs { Draw }
+import ./main
+
+// A line's cells. The first keeps the line's indentation, which shows what it's a part of.
+type Row = List<Text>
+type Section = List<Row>
+
+fn sections_of(report: Str) -> List<Section> {
+  report.split_text("\n\n").map(section => section.lines().map(line => cells_of(line)))
+}
+
+fn cells_of(line: Str) -> Row {
+  var cells = line.split_text("  ").filter(cell => not cell.is_blank()).map(cell => "{cell.trim()}")
+  indent = min(line.size - line.trim_start().size, 4)
+  cells[0].insert(0, " ".repeat(indent))
+  cells
+}
+
+fn printed_for(journal_text: Str) -> List<Section> {
+  var report = ""
+  scenarios.run(main.main, autostart: false, () => {
+    run = run_command("", input: journal_text)
+    expect (run.exit_code, run.stderr) == (0, "")
+    report = run.stdout
+  })
+
+  sections_of(report)
+}
+
+fn labeled(label: Str, amounts: [Usd]) -> Row {
+  ["{label}"] + amounts.map(amount => figure(amount))
+}
+
+fn borne_by(job: Job, parts: Routing) -> Text {
+  var shares: List<(Text, Usd)> = [("ceiling", parts.ceiling)]
+  for at, fund in job.account.contract.funds { shares.push(("{fund.name} fund", parts.funds[at])) }
+  shares.append([("savings", parts.set_aside), ("contractor", parts.contractor)])
+  shares.retain(((_, amount)) => amount != 0)
+  if shares.is_empty() { return "nobody" }
+  shares.map(((bearer, amount)) => "{bearer} {figure(amount)}").join("; ")
+}
+
+fn expected_revision(job: Job, revision: Revision) -> Section {
+  Revision { name, old_cause, new_cause, before, after, rerouted } = revision
+  var rows: Section = [
+    ["Reclassified {name} from {word_for(old_cause)} to {word_for(new_cause)}"],
+    ["    Before", "After", "Change"],
+  ]
+
+  for (label, was, now) in [
+    ("  Ceiling", before.ceiling, after.ceiling),
+    ("  Fee", before.fee, after.fee),
+    ("  Owner's savings", before.owner_savings, after.owner_savings),
+    ("  Contractor's savings", before.contractor_savings, after.contractor_savings),
+    ("  Contractor absorbs", before.absorbed, after.absorbed),
+  ] {
+    rows.push(labeled(label, [was, now, now - was]))
+  }
+
+  for entry in rerouted {
+    rows.push(["  {entry.name}", "was", borne_by(job, entry.before)])
+    rows.push(["    now", borne_by(job, entry.after)])
+  }
+
+  rows
+}
+
+fn expected_entries(job: Job) -> Section {
+  var rows: Section = [["Entry", "Cause", "Spent", "Difference", "Borne by"]]
+  for at, change in job.account.ledger.changes {
+    rows.push([
+      change.name,
+      if change.reason is :cause(cause) { word_for(cause) } else { "allowance" },
+      figure(change.spent),
+      figure(change.spent - change.budgeted),
+      borne_by(job, job.account.ledger.routing(at)),
+    ])
+  }
+
+  rows
+}
+
+fn expected_funds(job: Job) -> Section {
+  var rows: Section = [["Fund", "Opening", "Savings in", "Drawn", "Balance"]]
+  for at, terms in job.account.contract.funds {
+    fund = job.account.ledger.position().funds[at]
+    drawn = Risk.all.sum(risk => fund.paid.get(risk))
+    rows.push(labeled(terms.name, [terms.amount, fund.deposited, drawn, fund.balance]))
+  }
+
+  rows
+}
+
+fn expected_statement(totals: Statement) -> List<Section> {
+  [
+    [
+      labeled("Ceiling", [totals.ceiling]),
+      labeled("  As signed", [totals.original_ceiling]),
+      labeled("  Approved scope changes", [totals.scope_changes]),
+      labeled("  Settled allowances", [totals.allowance_changes]),
+      labeled("  Fee on those changes", [totals.fee_change]),
+    ],
+    [
+      labeled("Spent", [totals.spent]),
+      labeled("  Paid by the owner", [totals.reimbursed]),
+      labeled("  Absorbed by the contractor", [totals.absorbed]),
+      labeled("    of which unapproved scope", [totals.unapproved]),
+    ],
+    [
+      labeled("Savings, if the rest goes to budget", [totals.savings]),
+      labeled("  Owner's share", [totals.owner_savings]),
+      labeled("  Contractor's share", [totals.contractor_savings]),
+    ],
+    [
+      labeled("Owner's final price, on the same basis", [totals.owner_total]),
+      labeled("  Costs so far", [totals.reimbursed]),
+      labeled("  Still to award or settle", [totals.unbought]),
+      labeled("  Fee", [totals.fee]),
+      labeled("  Contractor's share of savings", [totals.contractor_savings]),
+    ],
+  ]
+}
+
+test "each printed figure is the library's, under its own label" (draw: Draw, style: Style)
+    with scenarios {
+  written = drawn_journals.write(draw, style)
+  job = written.job
+  var expected = job.revisions.map(revision => expected_revision(job, revision))
+  for section in [expected_entries(job), expected_funds(job)] {
+    if section.size > 1 { expected.push(section) }
+  }
+
+  expect printed_for(written.text) == expected + expected_statement(job.account.statement())
+}
+
+// From here on, only the printed text is looked at, as by a reader with a calculator.
+fn amount_in(cell: Str) -> Usd {
+  Usd.read(cell.replace(",", "")) else panic("{cell} isn't a figure")
+}
+
+// Adds up the parts of a cell such as "ceiling 1.00; contractor 2.00" whose bearer begins as given.
+fn total_in(cell: Str, bearer: Str = "") -> Usd {
+  if cell == "nobody" { return 0 }
+  parts = cell.split_text("; ").filter(part => part.starts_with(bearer))
+  parts.sum(part => amount_in(part.cut_last(' ').1 else ""))
+}
+
+fn rows_under(sections: [Section], heading: Str) -> List<Row> {
+  section = sections.first_where(section => section[0][0] == heading) else return []
+  section[1..]
+}
+
+fn stated(sections: [Section], label: Str) -> Usd {
+  rows = sections.last_items(4).flat_map(section => section)
+  amount_in((rows.first_where(row => row[0].trim() == label) else panic("no {label}"))[1])
+}
+
+test "the printed parts add up to their totals" (draw: Draw) with scenarios {
+  report = printed_for(drawn_journals.write(draw, :plain).text)
+  for section in report.last_items(4) {
+    parts = section[1..].filter(row => not row[0].starts_with("    "))
+    expect parts.sum(row => amount_in(row[1])) == amount_in(section[0][1])
+  }
+
+  expect stated(report, "Owner's final price, on the same basis") + stated(report, "Owner's share")
+    == stated(report, "Ceiling")
+
+  entries = rows_under(report, "Entry")
+  for row in entries { expect total_in(row[4]) == amount_in(row[3]) }
+  expect entries.sum(row => amount_in(row[2])) == stated(report, "Spent")
+  expect entries.sum(row => total_in(row[4], "contractor"))
+    == stated(report, "Absorbed by the contractor")
+  expect entries.sum(row => total_in(row[4], "ceiling"))
+    == stated(report, "Approved scope changes") + stated(report, "Settled allowances")
+
+  funds = rows_under(report, "Fund")
+  for row in funds {
+    expect amount_in(row[1]) + amount_in(row[2]) - amount_in(row[3]) == amount_in(row[4])
+    expect entries.sum(entry => total_in(entry[4], "{row[0]} fund"))
+      == amount_in(row[1]) - amount_in(row[4])
+  }
+
+  expect funds.sum(row => amount_in(row[4])) - entries.sum(row => total_in(row[4], "savings"))
+    == stated(report, "Savings, if the rest goes to budget")
+}
+
+test "the entries that a revision lists account for all of its change" (draw: Draw) with scenarios {
+  for section in printed_for(drawn_journals.write(draw, :plain).text) {
+    if not section[0][0].starts_with("Reclassified") { continue }
+    for row in section[2..7] {
+      expect amount_in(row[1]) + amount_in(row[3]) == amount_in(row[2])
+    }
+
+    [ceiling, fee, owner_savings, contractor_savings, absorbed] =
+      section[2..7].map(row => amount_in(row[3])) else never
+
+    moves = section[7..].chunks(2).map(pair => (pair[0][2], pair[1][1]))
+    for (was, now) in moves { expect was != now and total_in(was) == total_in(now) }
+    expect moves.sum(((was, now)) => total_in(now, "ceiling") - total_in(was, "ceiling"))
+      == ceiling - fee
+    expect moves.sum(((was, now)) => total_in(now, "contractor") - total_in(was, "contractor"))
+      == absorbed
+
+    // What the ceiling and the contractor take on, contingency and savings are spared.
+    expect owner_savings + contractor_savings == ceiling - fee + absorbed
+  }
+}

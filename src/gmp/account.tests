@@ -1,5 +1,5 @@
 import ./contingency { FundTerms }
-import ./money { max_turnover }
+import ./money { Usd, max_turnover }
 import ./statement { Rates }
 
 // Its ceiling is 1,000 and a fee of 50.
@@ -100,4 +100,46 @@ test "only an entry that has a cause can be reclassified" {
   job.settle("stone", 160)
   expect job.reclassify("stone", :risk(:weather)) fails :allowance_has_no_cause("stone")
   expect job.reclassify("steel", :risk(:weather)) fails :no_such_entry("steel")
+}
+
+// An account at the highest rates, whose only budget line is steel. Its one fund receives savings.
+fn vast(steel: Amount, contingency: Amount) -> Account {
+  var terms = Contract(Rates { fee: 100, contractor_share: 100 })
+  terms.add_budget_line("steel", steel)
+  terms.add_fund(FundTerms { name: "general", amount: contingency, excludes: [:rework] })
+  terms.send_savings_to("general")
+  Account(terms)
+}
+
+test "the whole limit can be saved, and the saving replayed as scope" {
+  var job = vast(max_turnover, 0)
+  job.award("steel", 0)
+  expect job.statement().contractor_savings == max_turnover
+  Revision { before, after, rerouted, .. } = job.reclassify("steel", :approved_scope)
+  expect (before.owner_total, after.owner_total) == (max_turnover * 2, 0)
+  expect (after.ceiling, after.fee_change) == (0, -max_turnover)
+  expect rerouted[0].before.funds == [-max_turnover] and rerouted[0].after.ceiling == -max_turnover
+}
+
+test "a credit counts toward the limit, and an account at the limit can still be replayed" {
+  half = max_turnover.div(2, :down)
+  var job = vast(0, 0)
+  job.award("steel", half, :approved_scope)
+  expect job.add_credit("all", half + 0.01, :risk(:buyout), "steel") fails :credit_too_large(_)
+  job.add_credit("all", half, :risk(:buyout), "steel")
+  expect (job.statement().ceiling, job.statement().savings) == (max_turnover, half)
+  expect job.add_cost("flag", 0.01, :approved_scope) fails :too_much_money
+  expect job.reclassify("steel", :risk(:rework)) fails :over_refund("all")
+  after = job.reclassify("steel", :risk(:buyout)).after
+  expect (after.ceiling, after.spent, after.absorbed, after.savings) == (0, 0, 0, 0)
+}
+
+test "the largest amounts that a caller can pass are refused" {
+  var job = vast(1, 1)
+  largest = Usd.units(Int.max_value())
+  expect job.award("steel", largest) fails :too_much_money
+  expect job.add_cost("moon", largest, :approved_scope) fails :too_much_money
+  job.award("steel", max_turnover - 2, :approved_scope)
+  expect job.add_credit("all", largest, :approved_scope, "steel") fails :credit_too_large(_)
+  expect job.add_credit("cent", 0.01, :approved_scope, "steel") fails :too_much_money
 }

@@ -1,5 +1,7 @@
 // The library's way in. Draw up a Contract, open an Account on it, enter what happens on the job,
 // and ask for a Statement at any time. A call that fails with a Refusal changes nothing.
+must not panic
+
 import ./causes { Cause }
 import ./changes { Change }
 import ./contract { Contract }
@@ -154,6 +156,8 @@ fn Account.find_cause(self, name: Str) -> (Size, Cause) {
 }
 
 fn rerouted_since(replayed: Ledger, start: Size, old_routings: [Routing]) -> List<Rerouted> {
+  require start + old_routings.size == replayed.changes.size
+
   var rerouted = List<Rerouted>()
   for offset, before in old_routings {
     at = start + offset

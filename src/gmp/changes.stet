@@ -1,6 +1,6 @@
 // The one form that every award, settlement, cost and credit takes before it's routed.
 import ./causes { Cause }
-import ./money { Amount, Usd }
+import ./money { Amount, Usd, max_turnover }
 
 pub data Change {
   name: Text,
@@ -11,7 +11,11 @@ pub data Change {
 
 pub type Reason = settled_allowance | cause(Cause)
 
-pub fn Change.difference(self) -> Usd { @spent - @budgeted }
+pub fn Change.difference(self) -> Usd {
+  require @spent >= -max_turnover, @budgeted <= max_turnover
+
+  @spent - @budgeted
+}
 
 // How far a change has to move the ceiling, before the fee.
 pub spec fn Change.ceiling_move(self) -> Usd {

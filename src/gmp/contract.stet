@@ -1,4 +1,6 @@
 // What the owner and the contractor sign: the rates, budget, allowances and contingency funds.
+must not panic
+
 import ./causes { ByRisk }
 import ./contingency { FundTerms }
 import ./money { Amount, add_turnover, max_turnover }
@@ -102,6 +104,7 @@ internal fn Contract.opening(self) -> Position {
 
 internal spec fn Contract.opens_with(self, position: Position) -> Bool {
   position.original == @total
+    and position.turnover == @total
     and position.scope_changes == 0
     and position.allowance_changes == 0
     and position.spent == 0

@@ -1,7 +1,7 @@
 // The changes in the order that they were entered, and the replay that follows a new cause.
 import ./causes { Cause }
 import ./changes { Change }
-import ./money { Amount, add_turnover }
+import ./money { max_turnover }
 import ./refusals { Refusal }
 import ./routing { Position, Routing }
 
@@ -10,7 +10,6 @@ pub type Ledger {
   // The position before each change, and after the last, so that a replay can start anywhere.
   pub readonly positions: List<Position>,
   places: Map<Text, Size> = Map(),  // where each name is in `changes`
-  turnover: Amount,                 // the total of every amount entered, whatever its sign
 }
   claim @positions.size == @changes.size + 1
   claim every at, change in @changes { leads_to(@positions[at], change, @positions[at + 1]) }
@@ -18,13 +17,13 @@ pub type Ledger {
   claim every name, at in @places { at < @changes.size and @changes[at].name == name }
 
 spec fn leads_to(before: Position, change: Change, next: Position) -> Bool {
-  before.after(change) returns _ and before.after(change) == next
+  before.can_take(change) and before.after(change) returns _ and before.after(change) == next
 }
 
 pub fn Ledger.new(opening: Position) -> Ledger {
   require opening.reimbursed >= 0
 
-  Ledger { changes: [], positions: [opening], turnover: opening.original }
+  Ledger { changes: [], positions: [opening] }
 }
 
 pub fn Ledger.find(self, name: Str) -> Size? { @places.get(name) }
@@ -32,16 +31,18 @@ pub fn Ledger.find(self, name: Str) -> Size? { @places.get(name) }
 pub fn Ledger.position(self) -> read Position { @positions[@changes.size] }
 
 pub fn Ledger.routing(self, at: Size) -> Routing {
+  require at < @changes.size
+
   Routing.between(@positions[at], @positions[at + 1])
 }
 
 pub fn Ledger.post(edit self, change: Change) {
+  require change.budgeted <= @position().unbought
   claim if succeeds { @changes == old @changes + [change] } else { identical(self, old self) }
   claim @positions[0] == old @positions[0]
 
-  turnover = add_turnover(@turnover, change.spent.abs()) else fail Refusal.too_much_money
+  if not @position().has_room_for(change) { fail Refusal.too_much_money }
   @positions.push(step(@position(), change))
-  @turnover = turnover
   @places[change.name] = @changes.size
   @changes.push(change)
 }
@@ -59,6 +60,7 @@ pub fn Ledger.reclassify(edit self, at: Size, cause: Cause) {
   claim @position().unbought == (old self).position().unbought
 
   proof totals_follow_the_changes(self, @changes.size)
+  proof totals_follow_the_changes(self, at + 1)
   revised = Change { ..@changes[at], reason: :cause(cause) }
   replayed = replay(step(@positions[at], revised), @changes[at + 1..])
   @changes[at] = revised
@@ -75,6 +77,9 @@ pub spec fn Ledger.with_cause(self, at: Size, cause: Cause) -> [Change] {
 
 // Returns `start`, and then the position after each change.
 fn replay(take start: Position, changes: [Change]) -> List<Position> {
+  proved require start.turnover + changes.sum(change => max(change.spent, -change.spent))
+    <= max_turnover
+  proved require changes.sum(change => change.budgeted) <= start.unbought
   claim if succeeds {
     result.size == changes.size + 1 and result[0] == old start and every at, change in changes {
       leads_to(result[at], change, result[at + 1]) and result[at + 1].reimbursed >= 0
@@ -82,11 +87,20 @@ fn replay(take start: Position, changes: [Change]) -> List<Position> {
   }
 
   var positions: List<Position> = [start]
-  for at, change in changes { positions.push(step(positions[at], change)) }
+  for at, change in changes {
+    invariant positions[at].turnover + changes[at..].sum(later => max(later.spent, -later.spent))
+      <= max_turnover
+    invariant changes[at..].sum(later => later.budgeted) <= positions[at].unbought
+
+    positions.push(step(positions[at], change))
+  }
+
   positions
 }
 
 fn step(position: Position, change: Change) -> Position {
+  require position.can_take(change)
+
   next = position.after(change)
   if next.reimbursed < 0 { fail Refusal.over_refund(change.name) }
   next
@@ -110,6 +124,7 @@ pub proof fn totals_follow_the_changes(ledger: Ledger, count: Size) {
   spec changes = ledger.changes[..count]
   claim now.spent == opening.spent + changes.sum(change => change.spent)
   claim now.unbought == opening.unbought - changes.sum(change => change.budgeted)
+  claim now.turnover == opening.turnover + changes.sum(change => max(change.spent, -change.spent))
   claim now.original == opening.original
   claim now.scope_changes + now.allowance_changes
     == opening.scope_changes

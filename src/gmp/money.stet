@@ -7,7 +7,7 @@ pub type Points = Decimal(4)
 pub type Percent = Points where 0 <= it <= 100
 
 // The most that all the amounts in one account may add up to. Every total, with its fee, then fits
-// in a 64-bit count of cents.
+// in a 64-bit count of cents, as Position's claims show.
 pub const max_turnover: Usd = 10_000_000_000_000_000
 
 // Returns none if the sum would be over the limit.

@@ -2,7 +2,7 @@
 import ./causes { ByRisk, Risk }
 import ./changes { Change }
 import ./contingency { Fund, FundTerms }
-import ./money { Amount, Usd }
+import ./money { Amount, Usd, max_turnover }
 
 // Where the job's money stands between two changes.
 pub type Position {
@@ -18,6 +18,7 @@ pub type Position {
   pub readonly set_aside: Amount = 0,              // savings that no cost can draw on
   pub readonly funds: List<Fund>,
   pub readonly savings_fund: Size?,
+  pub readonly turnover: Amount,  // `original` and every amount entered since, whatever its sign
 }
   claim if @savings_fund is some(at) { at < @funds.size }
   claim @reimbursed + @absorbed == @spent
@@ -27,30 +28,67 @@ pub type Position {
   claim @reimbursed + @unbought + @set_aside + @funds.sum(fund => fund.balance)
     == @original + @scope_changes + @allowance_changes
 
+  // The limit on turnover bounds every balance, which is why no total can overflow.
+  claim @turnover <= max_turnover and @unbought >= 0
+  claim @original + max(@spent, -@spent) <= @turnover
+  claim @unbought
+      + max(@scope_changes, -@scope_changes)
+      + max(@allowance_changes, -@allowance_changes)
+      + @absorbed
+      + @set_aside
+      + @funds.sum(fund => fund.terms.amount + fund.deposited)
+    <= @turnover
+
 // Who bore one change's difference. A part is negative for whoever gained by it.
 pub data Routing { ceiling: Usd, funds: List<Usd>, set_aside: Usd, contractor: Usd }
 
 // `estimates` is the total of the budget lines and allowances.
-pub fn Position.opening(estimates: Amount, funds: [FundTerms], savings_fund: Size?) -> Position {
+internal fn Position.opening(
+  estimates: Amount,
+  funds: [FundTerms],
+  savings_fund: Size?,
+) -> Position {
   require if savings_fund is some(at) { at < funds.size }
+  proved require estimates + funds.sum(terms => terms.amount) <= max_turnover
 
   full_funds = funds.map(terms => Fund(terms))
-  Position {
-    original: estimates + full_funds.sum(fund => fund.balance),
-    unbought: estimates,
-    funds: full_funds,
-    savings_fund,
-  }
+  original = estimates + full_funds.sum(fund => fund.balance)
+  Position { original, unbought: estimates, funds: full_funds, savings_fund, turnover: original }
+}
+
+pub fn Position.has_room_for(self, change: Change) -> Bool {
+  claim result == (@turnover + max(change.spent, -change.spent) <= max_turnover)
+
+  @turnover - max_turnover <= change.spent <= max_turnover - @turnover
+}
+
+// Whether the change is within the limit, and replaces only estimates that are still unbought.
+pub fn Position.can_take(self, change: Change) -> Bool {
+  @has_room_for(change) and change.budgeted <= @unbought
 }
 
 pub fn Position.cost_ceiling(self) -> Usd { @original + @scope_changes + @allowance_changes }
 
 pub fn Position.after(self, change: Change) -> Position {
+  require @can_take(change)
+  claim never panics
+  claim result.turnover == @turnover + max(change.spent, -change.spent)
   claim result.spent == @spent + change.spent
   claim result.unbought == @unbought - change.budgeted
   claim result.original == @original and result.savings_fund == @savings_fund
   claim result.scope_changes + result.allowance_changes
     == @scope_changes + @allowance_changes + change.ceiling_move()
+
+  claim result.allowance_changes
+    == @allowance_changes
+      + if change.reason is :settled_allowance { change.spent - change.budgeted } else { 0 }
+  claim result.unapproved
+    == @unapproved
+      + if change.reason is :cause(:unapproved_scope) {
+        max(change.spent - change.budgeted, 0)
+      } else {
+        0
+      }
 
   // A fund's balance only ever falls for an overrun whose cause is a risk that it covers.
   claim result.funds.size == @funds.size
@@ -80,6 +118,9 @@ pub fn Position.after(self, change: Change) -> Position {
 }
 
 fn Position.post(edit self, change: Change) {
+  require @can_take(change)
+  claim never panics
+
   difference = change.difference()
   var absorbed: Usd = 0
   match change.reason {
@@ -106,6 +147,7 @@ fn Position.post(edit self, change: Change) {
 
   @unbought -= change.budgeted
   @spent += change.spent
+  @turnover += change.spent.abs()
   @absorbed += absorbed
   @reimbursed += change.spent - absorbed
 }
@@ -113,6 +155,7 @@ fn Position.post(edit self, change: Change) {
 // A routing is read from the balances, so it can't disagree with them.
 pub fn Routing.between(before: Position, after: Position) -> Routing {
   require before.funds.size == after.funds.size
+  claim never panics
   claim after.cost_ceiling() == before.cost_ceiling() + result.ceiling
   claim after.absorbed == before.absorbed + result.contractor
   claim after.set_aside == before.set_aside - result.set_aside
@@ -133,6 +176,7 @@ pub fn Routing.between(before: Position, after: Position) -> Routing {
 }
 
 pub proof fn the_parts_make_the_difference(position: Position, change: Change) {
+  require position.can_take(change)
   claim if position.after(change) returns next and Routing.between(position, next) returns parts {
     parts.ceiling + parts.funds.sum() + parts.set_aside + parts.contractor
       == change.spent - change.budgeted

@@ -5,6 +5,7 @@ import ./changes { Change }
 import ./routing { Position, Routing }
 
 pub proof fn the_owner_alone_bears_approved_scope_and_allowances(before: Position, change: Change) {
+  require before.can_take(change)
   require change.reason is :settled_allowance | :cause(:approved_scope)
 
   spec difference = change.spent - change.budgeted
@@ -22,6 +23,7 @@ pub proof fn the_owner_alone_bears_approved_scope_and_allowances(before: Positio
 }
 
 pub proof fn the_contractor_alone_bears_unapproved_scope(before: Position, change: Change) {
+  require before.can_take(change)
   require change.reason is :cause(:unapproved_scope)
 
   spec difference = change.spent - change.budgeted
@@ -34,6 +36,7 @@ pub proof fn the_contractor_alone_bears_unapproved_scope(before: Position, chang
 }
 
 pub proof fn funds_pay_for_a_risk_in_order(before: Position, change: Change, risk: Risk) {
+  require before.can_take(change)
   require change.reason == :cause(:risk(risk)), change.spent >= change.budgeted
 
   claim if before.after(change) returns after {
@@ -58,6 +61,7 @@ pub proof fn the_contractor_absorbs_what_the_funds_cannot_pay(
   change: Change,
   risk: Risk,
 ) {
+  require before.can_take(change)
   require change.reason == :cause(:risk(risk)), change.spent >= change.budgeted
 
   spec cover =
@@ -74,6 +78,7 @@ pub proof fn a_saving_repays_the_contractor_and_then_the_funds(
   change: Change,
   risk: Risk,
 ) {
+  require before.can_take(change)
   require change.reason == :cause(:risk(risk)), change.spent < change.budgeted
 
   spec refund = min(change.budgeted - change.spent, before.absorbed_risks.get(risk))
@@ -98,6 +103,7 @@ pub proof fn the_rest_of_a_saving_goes_where_the_contract_says(
   change: Change,
   risk: Risk,
 ) {
+  require before.can_take(change)
   require change.reason == :cause(:risk(risk)), change.spent < change.budgeted
 
   spec owed = before.absorbed_risks.get(risk) + before.funds.sum(fund => fund.paid.get(risk))
@@ -116,6 +122,7 @@ pub proof fn the_rest_of_a_saving_goes_where_the_contract_says(
 
 // So a saving repays nothing that was paid for another risk.
 pub proof fn a_change_is_booked_to_its_own_risk(before: Position, change: Change, other: Risk) {
+  require before.can_take(change)
   require change.reason != :cause(:risk(other))
 
   claim if before.after(change) returns after {
@@ -130,6 +137,8 @@ pub spec fn borne_for(position: Position, risk: Risk) -> Int {
 }
 
 pub proof fn a_risk_is_borne_until_it_is_repaid(before: Position, change: Change, risk: Risk) {
+  require before.can_take(change)
+
   spec difference = if change.reason == :cause(:risk(risk)) {
     (change.spent - change.budgeted).units
   } else {
@@ -147,6 +156,7 @@ pub proof fn a_risk_is_borne_until_it_is_repaid(before: Position, change: Change
 
 // The rest are the harms that no routing may do, whatever the table says.
 pub proof fn savings_that_were_set_aside_are_never_spent(before: Position, change: Change) {
+  require before.can_take(change)
   claim if before.after(change) returns after { after.set_aside >= before.set_aside }
 }
 
@@ -155,6 +165,7 @@ pub proof fn the_owner_never_pays_for_a_risk_that_every_fund_excludes(
   change: Change,
   risk: Risk,
 ) {
+  require before.can_take(change)
   require change.reason == :cause(:risk(risk))
   require every fund in before.funds { fund.terms.excludes.has(risk) }
 
@@ -164,6 +175,7 @@ pub proof fn the_owner_never_pays_for_a_risk_that_every_fund_excludes(
 }
 
 pub proof fn nobody_gains_by_an_overrun_or_loses_by_a_saving(before: Position, change: Change) {
+  require before.can_take(change)
   claim if before.after(change) returns after and Routing.between(before, after) returns parts {
     every part in [parts.ceiling, parts.set_aside, parts.contractor] + parts.funds {
       if change.spent >= change.budgeted { part >= 0 } else { part <= 0 }

@@ -54,6 +54,7 @@ pub spec fn Statement.describes(self, position: Position) -> Bool {
 
 pub fn Statement.new(position: Position, rates: Rates) -> Statement {
   require position.cost_ceiling() >= 0
+  claim never panics
   claim result.describes(position) and result.follows(rates)
   claim result.reimbursed + result.absorbed == result.spent and result.spent == position.spent
   claim result.ceiling
@@ -87,19 +88,21 @@ pub fn Statement.new(position: Position, rates: Rates) -> Statement {
 }
 
 pub proof fn other_changes_leave_the_ceiling(position: Position, change: Change, rates: Rates) {
-  require position.cost_ceiling() >= 0
+  require position.cost_ceiling() >= 0, position.can_take(change)
   require change.reason is not :settled_allowance, change.reason is not :cause(:approved_scope)
   claim if Statement(position, rates) returns before {
-    if Statement(position.after(change), rates) returns after {
+    if position.after(change) returns next and Statement(next, rates) returns after {
       after.ceiling == before.ceiling and after.fee == before.fee
     }
   }
 }
 
 pub proof fn an_overrun_never_adds_savings(position: Position, change: Change, rates: Rates) {
-  require position.cost_ceiling() >= 0
+  require position.cost_ceiling() >= 0, position.can_take(change)
   require change.spent >= change.budgeted
   claim if Statement(position, rates) returns before {
-    if Statement(position.after(change), rates) returns after { after.savings <= before.savings }
+    if position.after(change) returns next and Statement(next, rates) returns after {
+      after.savings <= before.savings
+    }
   }
 }

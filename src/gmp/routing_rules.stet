@@ -8,49 +8,44 @@ pub proof fn the_owner_alone_bears_approved_scope_and_allowances(before: Positio
   require before.can_take(change)
   require change.reason is :settled_allowance | :cause(:approved_scope)
 
+  spec after = before.after(change)
   spec difference = change.spent - change.budgeted
-  claim if before.after(change) returns after {
-    after.funds == before.funds
-      and after.set_aside == before.set_aside
-      and after.absorbed == before.absorbed
-      and after.absorbed_risks == before.absorbed_risks
-      and if change.reason is :settled_allowance {
-        after.allowance_changes == before.allowance_changes + difference
-      } else {
-        after.scope_changes == before.scope_changes + difference
-      }
-  }
+  claim after.funds == before.funds
+    and after.set_aside == before.set_aside
+    and after.absorbed == before.absorbed
+    and after.absorbed_risks == before.absorbed_risks
+    and if change.reason is :settled_allowance {
+      after.allowance_changes == before.allowance_changes + difference
+    } else {
+      after.scope_changes == before.scope_changes + difference
+    }
 }
 
 pub proof fn the_contractor_alone_bears_unapproved_scope(before: Position, change: Change) {
   require before.can_take(change)
   require change.reason is :cause(:unapproved_scope)
 
+  spec after = before.after(change)
   spec difference = change.spent - change.budgeted
-  claim if before.after(change) returns after {
-    after.funds == before.funds
-      and after.absorbed_risks == before.absorbed_risks
-      and after.absorbed == before.absorbed + max(difference, 0)
-      and after.set_aside == before.set_aside + max(-difference, 0)
-  }
+  claim after.funds == before.funds
+    and after.absorbed_risks == before.absorbed_risks
+    and after.absorbed == before.absorbed + max(difference, 0)
+    and after.set_aside == before.set_aside + max(-difference, 0)
 }
 
 pub proof fn funds_pay_for_a_risk_in_order(before: Position, change: Change, risk: Risk) {
   require before.can_take(change)
   require change.reason == :cause(:risk(risk)), change.spent >= change.budgeted
 
-  claim if before.after(change) returns after {
-    after.set_aside == before.set_aside and every at, fund in after.funds {
-      fund.balance <= before.funds[at].balance and fund.differs_only_in(risk, before.funds[at])
-    }
+  spec after = before.after(change)
+  claim after.set_aside == before.set_aside and every at, fund in after.funds {
+    fund.balance <= before.funds[at].balance and fund.differs_only_in(risk, before.funds[at])
   }
 
-  claim if before.after(change) returns after {
-    every at, fund in after.funds {
-      if fund.balance < before.funds[at].balance {
-        every earlier in 0..at {
-          after.funds[earlier].terms.excludes.has(risk) or after.funds[earlier].balance == 0
-        }
+  claim every at, fund in after.funds {
+    if fund.balance < before.funds[at].balance {
+      every earlier in 0..at {
+        after.funds[earlier].terms.excludes.has(risk) or after.funds[earlier].balance == 0
       }
     }
   }
@@ -64,13 +59,12 @@ pub proof fn the_contractor_absorbs_what_the_funds_cannot_pay(
   require before.can_take(change)
   require change.reason == :cause(:risk(risk)), change.spent >= change.budgeted
 
+  spec after = before.after(change)
   spec cover =
     before.funds.sum(fund => if fund.terms.excludes.has(risk) { 0 } else { fund.balance })
   spec shortfall = max(change.spent - change.budgeted - cover, 0)
-  claim if before.after(change) returns after {
-    after.absorbed == before.absorbed + shortfall
-      and after.absorbed_risks.get(risk) == before.absorbed_risks.get(risk) + shortfall
-  }
+  claim after.absorbed == before.absorbed + shortfall
+    and after.absorbed_risks.get(risk) == before.absorbed_risks.get(risk) + shortfall
 }
 
 pub proof fn a_saving_repays_the_contractor_and_then_the_funds(
@@ -81,20 +75,17 @@ pub proof fn a_saving_repays_the_contractor_and_then_the_funds(
   require before.can_take(change)
   require change.reason == :cause(:risk(risk)), change.spent < change.budgeted
 
+  spec after = before.after(change)
   spec refund = min(change.budgeted - change.spent, before.absorbed_risks.get(risk))
-  claim if before.after(change) returns after {
-    after.absorbed == before.absorbed - refund
-      and after.absorbed_risks.get(risk) == before.absorbed_risks.get(risk) - refund
-  }
+  claim after.absorbed == before.absorbed - refund
+    and after.absorbed_risks.get(risk) == before.absorbed_risks.get(risk) - refund
 
   // The last fund is repaid first.
-  claim if before.after(change) returns after {
-    every at, fund in after.funds {
-      fund.paid.get(risk) <= before.funds[at].paid.get(risk)
-        and if fund.paid.get(risk) < before.funds[at].paid.get(risk) {
-          every later in at + 1..after.funds.size { after.funds[later].paid.get(risk) == 0 }
-        }
-    }
+  claim every at, fund in after.funds {
+    fund.paid.get(risk) <= before.funds[at].paid.get(risk)
+      and if fund.paid.get(risk) < before.funds[at].paid.get(risk) {
+        every later in at + 1..after.funds.size { after.funds[later].paid.get(risk) == 0 }
+      }
   }
 }
 
@@ -106,17 +97,13 @@ pub proof fn the_rest_of_a_saving_goes_where_the_contract_says(
   require before.can_take(change)
   require change.reason == :cause(:risk(risk)), change.spent < change.budgeted
 
+  spec after = before.after(change)
   spec owed = before.absorbed_risks.get(risk) + before.funds.sum(fund => fund.paid.get(risk))
   spec rest = max(change.budgeted - change.spent - owed, 0)
-  claim if before.after(change) returns after {
-    after.set_aside == before.set_aside + if before.savings_fund is none { rest } else { 0 }
-  }
+  claim after.set_aside == before.set_aside + if before.savings_fund is none { rest } else { 0 }
 
-  claim if before.after(change) returns after {
-    every at, fund in after.funds {
-      fund.deposited
-        == before.funds[at].deposited + if before.savings_fund == at { rest } else { 0 }
-    }
+  claim every at, fund in after.funds {
+    fund.deposited == before.funds[at].deposited + if before.savings_fund == at { rest } else { 0 }
   }
 }
 
@@ -125,10 +112,9 @@ pub proof fn a_change_is_booked_to_its_own_risk(before: Position, change: Change
   require before.can_take(change)
   require change.reason != :cause(:risk(other))
 
-  claim if before.after(change) returns after {
-    after.absorbed_risks.get(other) == before.absorbed_risks.get(other)
-      and every at, fund in after.funds { fund.paid.get(other) == before.funds[at].paid.get(other) }
-  }
+  spec after = before.after(change)
+  claim after.absorbed_risks.get(other) == before.absorbed_risks.get(other)
+    and every at, fund in after.funds { fund.paid.get(other) == before.funds[at].paid.get(other) }
 }
 
 // What the contractor and the funds have paid for a risk and not been repaid, in cents.
@@ -139,15 +125,14 @@ pub spec fn borne_for(position: Position, risk: Risk) -> Int {
 pub proof fn a_risk_is_borne_until_it_is_repaid(before: Position, change: Change, risk: Risk) {
   require before.can_take(change)
 
+  spec after = before.after(change)
   spec difference = if change.reason == :cause(:risk(risk)) {
     (change.spent - change.budgeted).units
   } else {
     0
   }
 
-  claim if before.after(change) returns after {
-    borne_for(after, risk) == max(borne_for(before, risk) + difference, 0)
-  }
+  claim borne_for(after, risk) == max(borne_for(before, risk) + difference, 0)
 
   if change.reason != :cause(:risk(risk)) {
     a_change_is_booked_to_its_own_risk(before, change, risk)
@@ -157,7 +142,9 @@ pub proof fn a_risk_is_borne_until_it_is_repaid(before: Position, change: Change
 // The rest are the harms that no routing may do, whatever the table says.
 pub proof fn savings_that_were_set_aside_are_never_spent(before: Position, change: Change) {
   require before.can_take(change)
-  claim if before.after(change) returns after { after.set_aside >= before.set_aside }
+
+  spec after = before.after(change)
+  claim after.set_aside >= before.set_aside
 }
 
 pub proof fn the_owner_never_pays_for_a_risk_that_every_fund_excludes(
@@ -169,16 +156,16 @@ pub proof fn the_owner_never_pays_for_a_risk_that_every_fund_excludes(
   require change.reason == :cause(:risk(risk))
   require every fund in before.funds { fund.terms.excludes.has(risk) }
 
-  claim if before.after(change) returns after {
-    after.reimbursed <= before.reimbursed + change.budgeted
-  }
+  spec after = before.after(change)
+  claim after.reimbursed <= before.reimbursed + change.budgeted
 }
 
 pub proof fn nobody_gains_by_an_overrun_or_loses_by_a_saving(before: Position, change: Change) {
   require before.can_take(change)
-  claim if before.after(change) returns after and Routing.between(before, after) returns parts {
-    every part in [parts.ceiling, parts.set_aside, parts.contractor] + parts.funds {
-      if change.spent >= change.budgeted { part >= 0 } else { part <= 0 }
-    }
+
+  spec after = before.after(change)
+  spec parts = Routing.between(before, after)
+  claim every part in [parts.ceiling, parts.set_aside, parts.contractor] + parts.funds {
+    if change.spent >= change.budgeted { part >= 0 } else { part <= 0 }
   }
 }

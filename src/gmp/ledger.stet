@@ -3,7 +3,7 @@ import ./causes { Cause }
 import ./changes { Change }
 import ./money { max_turnover }
 import ./refusals { Refusal }
-import ./routing { Position, Routing }
+import ./routing { Position, Routing, the_parts_make_the_difference }
 
 pub type Ledger {
   pub readonly changes: List<Change>,
@@ -32,7 +32,12 @@ pub fn Ledger.position(self) -> read Position { @positions[@changes.size] }
 
 pub fn Ledger.routing(self, at: Size) -> Routing {
   require at < @changes.size
+  claim never panics
+  claim result.ceiling + result.funds.sum() + result.set_aside + result.contractor
+    == @changes[at].spent - @changes[at].budgeted
+  claim result.contractor == @positions[at + 1].absorbed - @positions[at].absorbed
 
+  proof the_parts_make_the_difference(@positions[at], @changes[at])
   Routing.between(@positions[at], @positions[at + 1])
 }
 

@@ -6,7 +6,7 @@ import ./causes { Cause }
 import ./changes { Change }
 import ./contract { Contract }
 import ./ledger { Ledger, totals_follow_the_changes }
-import ./money { Amount }
+import ./money { Amount, max_turnover }
 import ./refusals { Refusal }
 import ./routing { Routing }
 import ./statement { Statement }
@@ -21,6 +21,10 @@ pub type Account {
   claim @contract.opens_with(@ledger.positions[0])
   claim every name, amount in @unawarded { @contract.budget.get(name) == amount }
   claim every name, amount in @unsettled { @contract.allowances.get(name) == amount }
+  claim every name, _ in @contract.budget { @unawarded.has(name) == (@ledger.find(name) is none) }
+  claim every name, _ in @contract.allowances {
+    @unsettled.has(name) == (@ledger.find(name) is none)
+  }
   claim @ledger.position().unbought == @unawarded.values().sum() + @unsettled.values().sum()
   claim every pub method { identical(@contract, old @contract) }
   claim every pub method {
@@ -79,6 +83,7 @@ pub fn Account.new(contract: Contract) -> Account {
 
 // Awards the subcontract for a budget line. The cause is why its price differs from the budget.
 pub fn Account.award(edit self, name: Str, price: Amount, cause: Cause = :risk(:buyout)) {
+  claim succeeds == (@contract.budget.has(name) and (old self).can_enter(name, price))
   claim if succeeds {
     @ledger.changes
       == old @ledger.changes
@@ -87,6 +92,7 @@ pub fn Account.award(edit self, name: Str, price: Amount, cause: Cause = :risk(:
 
   if not @contract.budget.has(name) { fail Refusal.no_such_budget_line(name) }
   budgeted = @unawarded.get(name) else fail Refusal.already_awarded(name)
+  prove budgeted <= @unawarded.values().sum() and @unsettled.values().sum() >= 0
   @ledger.post(Change { name, budgeted, spent: price, reason: :cause(cause) })
   _ = @unawarded.swap_remove(name)
   @subcontracts[name] = price
@@ -94,6 +100,7 @@ pub fn Account.award(edit self, name: Str, price: Amount, cause: Cause = :risk(:
 
 // Replaces an allowance with its real price, and moves the ceiling by the difference.
 pub fn Account.settle(edit self, name: Str, price: Amount) {
+  claim succeeds == (@contract.allowances.has(name) and (old self).can_enter(name, price))
   claim if succeeds {
     @ledger.changes
       == old @ledger.changes + [
@@ -108,12 +115,17 @@ pub fn Account.settle(edit self, name: Str, price: Amount) {
 
   if not @contract.allowances.has(name) { fail Refusal.no_such_allowance(name) }
   budgeted = @unsettled.get(name) else fail Refusal.already_settled(name)
+  prove budgeted <= @unsettled.values().sum() and @unawarded.values().sum() >= 0
   @ledger.post(Change { name, budgeted, spent: price, reason: :settled_allowance })
   _ = @unsettled.swap_remove(name)
 }
 
 // Enters a cost that the budget has no line for.
 pub fn Account.add_cost(edit self, name: Str, amount: Amount, cause: Cause) {
+  claim succeeds
+    == (not @contract.budget.has(name)
+      and not @contract.allowances.has(name)
+      and (old self).can_enter(name, amount))
   claim if succeeds {
     @ledger.changes
       == old @ledger.changes + [Change { name, budgeted: 0, spent: amount, reason: :cause(cause) }]
@@ -135,6 +147,11 @@ pub fn Account.add_credit(edit self, name: Str, amount: Amount, cause: Cause, su
   if amount > left { fail Refusal.credit_too_large(left) }
   @ledger.post(Change { name, budgeted: 0, spent: -amount, reason: :cause(cause) })
   @subcontracts[subcontract] = left - amount
+}
+
+// No entry has this name, and all the amounts together would still be within the limit.
+pub spec fn Account.can_enter(self, name: Str, amount: Amount) -> Bool {
+  @ledger.find(name) is none and @ledger.position().turnover + amount <= max_turnover
 }
 
 fn Account.is_taken(self, name: Str) -> Bool {

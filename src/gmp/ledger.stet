@@ -16,6 +16,9 @@ pub type Ledger {
   claim every position in @positions { position.reimbursed >= 0 }
   claim every name, at in @places { at < @changes.size and @changes[at].name == name }
 
+  // So no two changes have the same name.
+  claim every at, change in @changes { @places.get(change.name) == at }
+
 spec fn leads_to(before: Position, change: Change, next: Position) -> Bool {
   before.can_take(change) and before.after(change) returns _ and before.after(change) == next
 }
@@ -41,8 +44,17 @@ pub fn Ledger.routing(self, at: Size) -> Routing {
   Routing.between(@positions[at], @positions[at + 1])
 }
 
-pub fn Ledger.post(edit self, change: Change) {
+internal fn Ledger.post(edit self, change: Change) {
   require change.budgeted <= @position().unbought
+  proved require @find(change.name) is none
+  claim succeeds
+    == ((old self).position().has_room_for(change)
+      and (old self).position().after(change).reimbursed >= 0)
+  claim every name: Text {
+    @find(name)
+      == if succeeds and name == change.name { (old @changes).size } else { (old self).find(name) }
+  }
+
   claim if succeeds { @changes == old @changes + [change] } else { identical(self, old self) }
   claim @positions[0] == old @positions[0]
 
@@ -56,6 +68,7 @@ pub fn Ledger.post(edit self, change: Change) {
 pub fn Ledger.reclassify(edit self, at: Size, cause: Cause) {
   require at < @changes.size
   claim if fails { identical(self, old self) }
+  claim every name: Text { @find(name) == (old self).find(name) }
   claim if succeeds { @changes == (old self).with_cause(at, cause) }
 
   claim every earlier in 0..=at { @positions[earlier] == (old @positions)[earlier] }

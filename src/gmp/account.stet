@@ -225,6 +225,7 @@ fn rerouted_since(
 
   var rerouted = List<Rerouted>()
   for offset, before in old_routings {
+    // The list is complete as far as this entry.
     invariant rerouted == moves(original, replayed, start + offset)
 
     at = start + offset

@@ -3,7 +3,7 @@ import ./causes { Cause }
 import ./changes { Change }
 import ./money { max_turnover }
 import ./refusals { Refusal }
-import ./routing { Position, Routing, the_parts_make_the_difference }
+import ./routing { Position, Routing }
 
 pub type Ledger {
   pub readonly changes: List<Change>,
@@ -40,7 +40,6 @@ pub fn Ledger.routing(self, at: Size) -> Routing {
     == @changes[at].spent - @changes[at].budgeted
   claim result.contractor == @positions[at + 1].absorbed - @positions[at].absorbed
 
-  proof the_parts_make_the_difference(@positions[at], @changes[at])
   Routing.between(@positions[at], @positions[at + 1])
 }
 

@@ -6,8 +6,10 @@ SPEC.md leaves these open. Each has the answer that the program gives today.
   scope and settled allowances. It's inside the ceiling. A fee on actual cost would reward overruns.
 - **Who carries a scope change until it's approved?** The contractor. It never draws on contingency.
 - **Which fund pays when several could?** They pay in the order that the contract lists them.
-- **Does a later saving repay what the contractor absorbed?** Only if it has the same cause. So a job
-  can end with both absorbed costs and shared savings, and the order of its entries matters.
+- **Does a later saving repay what the contractor absorbed?** Only if both are for the same risk. So a
+  job can end with both absorbed costs and shared savings, and the order of its entries matters.
+- **Does the contractor share in scope that it dropped without approval?** Yes. That's set aside as
+  savings until it's approved, and doesn't repay unapproved scope that the contractor absorbed.
 - **May later costs use what an award saved?** Only if the contract names a fund to receive savings.
 
 ## Rules that must always hold
@@ -18,6 +20,8 @@ SPEC.md leaves these open. Each has the answer that the program gives today.
 5. The owner never pays more than the ceiling, and the two shares add up to the savings.
 6. After a cause is reclassified, the account is as if that cause had been entered from the start.
 7. An entry that's refused changes nothing.
+8. Savings that were set aside never pay for a cost.
+9. Each figure in the report is the library's, and the printed parts add up to their totals.
 
 ## Other rules
 - The fee is rounded once, on the total, to the nearest cent, and a half goes up.
@@ -33,3 +37,4 @@ SPEC.md leaves these open. Each has the answer that the program gives today.
 - An amount has no sign, at most two places, and commas only between thousands. It may begin with $.
 - A percentage is from 0% to 100%, with at most four places.
 - All of an account's amounts together may be at most 10^16 dollars, so that its totals fit in 64 bits.
+  A credit adds to that sum, as a cost does.

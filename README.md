@@ -57,26 +57,49 @@ to start from.
 
 ## What's proved
 
-These are proved of the library, for every call that returns.
+These are proved of the library, for every contract and every sequence of calls.
 
-- Before the fee, the ceiling is the signed total plus the differences of approved scope changes and
-  settled allowances. No other entry moves the ceiling or the fee.
-- No fund goes below zero, or pays for a risk that it excludes, or for scope or an allowance.
-- What the owner pays and what the contractor absorbs add up to every cent entered as spent, and
-  neither is negative. The parts of each entry's routing add up to its difference.
-- The contractor absorbs a cost only if it's unapproved scope, or a risk whose every eligible fund is
-  empty at that point.
-- The owner's final price is at most the ceiling. The two shares add up to the savings, and an
-  overrun never adds to them.
-- After a reclassification, every balance is what it would have been with that cause from the start.
-- A refused call changes nothing.
+- **The ceiling.** Before the fee, it's the signed total plus the differences of approved scope
+  changes and settled allowances. No other entry moves the ceiling or the fee.
+- **The funds.** None goes below zero, or pays for a risk that it excludes, or for scope or an
+  allowance. They keep the contract's terms and order, and only the one that it names receives
+  savings.
+- **Every cent.** What the owner pays and what the contractor absorbs add up to every cent entered as
+  spent, and neither is negative. The parts of each entry's routing add up to its difference.
+- **Who bears a difference.** Each entry follows the table above, to the cent. So the contractor
+  absorbs exactly the overruns of unapproved scope and what the eligible funds can't pay, and a saving
+  repays only what was paid for its own risk. Savings that were set aside are never spent, and nobody
+  gains by an overrun or loses by a saving. See [routing_rules.stet](src/gmp/routing_rules.stet), and
+  for a whole job, [account_rules.stet](src/gmp/account_rules.stet).
+- **The fee and the split.** The fee is the contract's rate on the ceiling before the fee, to the
+  nearest cent. The contractor's share is its rate on the savings, rounded down, and the owner has the
+  rest. An overrun never adds to the savings, and the owner's final price is at most the ceiling.
+- **A reclassification or an approval.** Afterward, every balance is what it would have been with that
+  cause from the start. Its `Revision` has the old and new causes and statements, and lists exactly
+  the entries that are now borne differently, in order.
+- **What's accepted.** A contract's term, an award, a settlement or a cost is accepted just when its
+  name is allowed and its amount is within the limit. No name is entered twice. A refused call changes
+  nothing.
+- **No overflow.** No call on a `Contract` or an `Account` can overflow or otherwise panic, short of
+  running out of memory.
 
-**Only tested,** by examples and against a slow model: the size of the fee and of each share, the
-order in which a saving is handed back, and which entries are accepted. Examples alone test the list
-of entries that a reclassification moved, reading journals, and the report.
+The proofs stop at the library's calls. They say nothing of the journal or the report, or of time and
+memory. Whether an entry's cause is the true one is up to whoever enters it.
 
-**Checked at run time:** arithmetic overflow, which a limit on the amounts is meant to keep out of
-reach.
+**Only tested:**
+
+- Which credits, approvals and new causes are accepted, what's left of a subcontract after its
+  credits, and which `Refusal` a call gets. A slow model checks these for an account, along with every
+  statement, routing and revision. It draws jobs of 24 events, with up to four funds, rates to four
+  places and amounts up to the limit. Examples check a contract's refusals.
+- The journal. On the same drawn jobs, it has to give the account that the library's calls give, or
+  name the line that the library refuses. Examples check malformed lines.
+- The report. On those jobs, each figure that the command prints has to be the library's, under the
+  right label, and the printed parts have to add up to their totals. Examples check the layout and the
+  exit codes.
+
+**Checked at run time:** the command's own arithmetic and indexes, and the `require` lines of the
+library's inner parts, such as `Position`, if a program calls those directly.
 
 A journal of 100,000 costs takes under a second and about 170 MB. Each approval or reclassification
 replays everything after its entry, so 10,000 costs that are all approved at the very end take about

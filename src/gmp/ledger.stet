@@ -116,7 +116,7 @@ fn replay(take start: Position, changes: [Change]) -> List<Position> {
 }
 
 fn step(position: Position, change: Change) -> Position {
-  require position.can_take(change)
+  proved require position.can_take(change)
 
   next = position.after(change)
   if next.reimbursed < 0 { fail Refusal.over_refund(change.name) }

@@ -118,7 +118,7 @@ pub fn Position.after(self, change: Change) -> Position {
 }
 
 fn Position.post(edit self, change: Change) {
-  require @can_take(change)
+  proved require @can_take(change)
   claim never panics
 
   difference = change.difference()

@@ -38,6 +38,13 @@ test "a file from Windows reads the same" {
   expect read("\u{feff}" + clinic.replace("\n", "\r\n")) == read(clinic)
 }
 
+test "a comment ends at a carriage return" {
+  job = read(
+    "contract fee 5% contractor_share 25% # signed\rbudget steel 900\rcost storm 50 weather"
+  )
+  expect (job.account.statement().ceiling, job.account.statement().spent) == (945, 50)
+}
+
 test "a journal begins with its contract" {
   expect read(each("", "# nothing", "budget steel 1", "contract fee 5%")) fails BadLine {
     number: 1,

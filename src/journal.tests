@@ -106,6 +106,46 @@ test "a journal stops at the line that the library refuses" (draw: Draw, style: 
   }
 }
 
+// All that Unicode counts as the end of a line.
+table LineBreak       | text: Str  | is_usual: Bool {
+  lf                  | "\n"       | true
+  cr_lf               | "\r\n"     | true
+  cr                  | "\r"       | true
+  vertical_tab        | "\u{b}"    | false
+  form_feed           | "\u{c}"    | false
+  next_line           | "\u{85}"   | false
+  line_separator      | "\u{2028}" | false
+  paragraph_separator | "\u{2029}" | false
+}
+
+type UsualBreak = LineBreak where it.is_usual
+
+// Ends each line with a comment, and then with each of the breaks in turn.
+fn commented(lines: [Str], breaks: [UsualBreak]) -> Text {
+  var text = ""
+  for at, line in lines { text.add("{line} # a note{breaks[at % breaks.size].text}") }
+  text
+}
+
+test "every line is entered or the journal is refused, however lines end" (
+  draw: Draw,
+  breaks: [UsualBreak; 5],
+  pick: u8,
+) {
+  written = drawn_journals.write(draw, :plain)
+  lines = written.text.lines()
+  at = Int(pick) % lines.size
+  for odd_one in LineBreak.all {
+    text =
+      commented(lines[..at], breaks) + "# a note{odd_one.text}" + commented(lines[at..], breaks)
+    if odd_one.is_usual {
+      expect read(text) == written.job
+    } else {
+      expect first_complaint(text)?.number == at + 1
+    }
+  }
+}
+
 fn first_complaint(text: Str) -> BadLine? {
   _ = read(text) catch complaint { return complaint }
   none

@@ -34,6 +34,8 @@ SPEC.md leaves these open. Each has the answer that the program gives today.
 - A subcontract's credits can't come to more than its price. Each has its own cause, which doesn't
   change when the award's does.
 - An entry or a new cause is refused if, at any point, the owner would have paid less than nothing.
+- A journal's lines end in LF, CR LF or CR. A line with another kind of break in it, such as U+2028, is
+  refused, since editors disagree on where it ends.
 - An amount has no sign, at most two places, and commas only between thousands. It may begin with $.
 - A percentage is from 0% to 100%, with at most four places.
 - All of an account's amounts together may be at most 10^16 dollars, so that its totals fit in 64 bits.

@@ -27,7 +27,8 @@ table Verb   | is_term: Bool | operands: Str {
 }
 
 pub fn read(text: Str) -> Job {
-  lines = lines_of(text)
+  with_line_feeds = text.replace("\r\n", "\n").replace("\r", "\n")
+  lines = lines_of(with_line_feeds)
   first = lines.first() else fail BadLine { number: 1, message: Verb.contract.usage() }
   var terms = on_line(first, () => Contract(read_rates(first.words)))
   first_event = lines.find_where(line => not is_term(line.words[0])) else lines.size
@@ -42,12 +43,21 @@ pub fn read(text: Str) -> Job {
 fn lines_of(text: Str) -> List<Line> {
   var lines = List<Line>()
   for index, line in text.trim_prefix("\u{feff}").lines() {
+    if line.trim().chars.any(is_unusual_break) {
+      fail BadLine { number: index + 1, message: "it has a line break other than LF, CR LF or CR" }
+    }
+
     var parts = line.words().list()
     if parts.find_where(word => word.starts_with("#")) is some(at) { parts.truncate(at) }
     if parts.size > 0 { lines.push(Line { number: index + 1, words: parts }) }
   }
 
   lines
+}
+
+// Some editors start a new line at these and others don't, so a comment could hide an entry.
+fn is_unusual_break(char: Char) -> Bool {
+  char is '\u{b}' | '\u{c}' | '\u{85}' | '\u{2028}' | '\u{2029}'
 }
 
 fn is_term(word: Str) -> Bool { Verb.from_name(word) is some(verb) and verb.is_term }

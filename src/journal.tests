@@ -45,6 +45,12 @@ test "a comment ends at a carriage return" {
   expect (job.account.statement().ceiling, job.account.statement().spent) == (945, 50)
 }
 
+test "an unusual line break is refused, but a page break between lines is only space" {
+  expect complaint("# a note\u{2028}cost storm 50 weather")
+    == "8: it has a line break other than LF, CR LF or CR"
+  expect complaint("\u{c}\n\u{c}cost storm 50 weather") == "accepted"
+}
+
 test "a journal begins with its contract" {
   expect read(each("", "# nothing", "budget steel 1", "contract fee 5%")) fails BadLine {
     number: 1,

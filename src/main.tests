@@ -39,9 +39,9 @@ test "a journal with a mistake gives no report" with scenarios {
   with_tool(() => {
     expect run_command("", input: signed + "award steel 5")
       == CommandResult { exit_code: 1, stderr: "gmp: line 2: there's no budget line named steel\n" }
-    write_file("latin", [u8(0xe9)])
+    write_file("latin", concat([signed, "\n# caf", [u8(0xe9)], "\nbudget steel 5\n"]))
     expect run_command("latin")
-      == CommandResult { exit_code: 1, stderr: "gmp: the journal isn't UTF-8\n" }
+      == CommandResult { exit_code: 1, stderr: "gmp: line 3: it isn't UTF-8\n" }
     expect run_command("x")
       == CommandResult { exit_code: 2, stderr: "gmp: \"x\": no such file or folder\n" }
   })

@@ -46,3 +46,21 @@ test "a journal with a mistake gives no report" with scenarios {
       == CommandResult { exit_code: 2, stderr: "gmp: \"x\": no such file or folder\n" }
   })
 }
+
+type StrayByte = u8 where it >= 0x80
+
+test "a byte that isn't UTF-8 is reported with its line, wherever it is" (
+  row: u8,
+  column: u8,
+  byte: StrayByte,
+) with scenarios {
+  line_break = each("\n", "\r\n", "\r")
+  var lines = clinic.lines().map(line => copy line.bytes)
+  at = Int(row) % lines.size
+  lines[at].insert(Int(column) % (lines[at].size + 1), byte)
+  with_tool(() => {
+    write_file("damaged", lines.join(line_break.bytes))
+    expect run_command("damaged")
+      == CommandResult { exit_code: 1, stderr: "gmp: line {at + 1}: it isn't UTF-8\n" }
+  })
+}

@@ -26,8 +26,8 @@ table Verb   | is_term: Bool | operands: Str {
   reclassify | false         | "NAME CAUSE"
 }
 
-pub fn read(text: Str) -> Job {
-  with_line_feeds = text.replace("\r\n", "\n").replace("\r", "\n")
+pub fn read(input: [u8]) -> Job {
+  with_line_feeds = input.replace("\r\n", "\n").replace("\r", "\n")
   lines = lines_of(with_line_feeds)
   first = lines.first() else fail BadLine { number: 1, message: Verb.contract.usage() }
   var terms = on_line(first, () => Contract(read_rates(first.words)))
@@ -40,16 +40,18 @@ pub fn read(text: Str) -> Job {
 }
 
 // Leaves out blank lines and comments. A comment starts at a word that begins with #.
-fn lines_of(text: Str) -> List<Line> {
+fn lines_of(input: [u8]) -> List<Line> {
   var lines = List<Line>()
-  for index, line in text.trim_prefix("\u{feff}").lines() {
+  for index, bytes in (input.strip_prefix("\u{feff}") else input).split('\n').list() {
+    number = index + 1
+    line = bytes.utf8() else fail BadLine { number, message: "it isn't UTF-8" }
     if line.trim().chars.any(is_unusual_break) {
-      fail BadLine { number: index + 1, message: "it has a line break other than LF, CR LF or CR" }
+      fail BadLine { number, message: "it has a line break other than LF, CR LF or CR" }
     }
 
     var parts = line.words().list()
     if parts.find_where(word => word.starts_with("#")) is some(at) { parts.truncate(at) }
-    if parts.size > 0 { lines.push(Line { number: index + 1, words: parts }) }
+    if parts.size > 0 { lines.push(Line { number, words: parts }) }
   }
 
   lines

@@ -19,8 +19,7 @@ fn main() -> u8 {
     return report_error(2, "{e}")
   }
 
-  text = input.utf8() else return report_error(1, "the journal isn't UTF-8")
-  job = journal.read(text) catch e { return report_error(1, "line {e.number}: {e.message}") }
+  job = journal.read(input) catch e { return report_error(1, "line {e.number}: {e.message}") }
   io.with_stdout(print => print(report.render(job))) catch e {
     return report_error(3, "the output is incomplete: {e}")
   }

@@ -1,8 +1,5 @@
 // Uses the library without a journal.
-import /src/gmp/account { Account }
-import /src/gmp/contingency { FundTerms }
-import /src/gmp/contract { Contract }
-import /src/gmp/statement { Rates }
+import gmp { Account, Contract, FundTerms, Rates }
 
 fn main() {
   var terms = Contract(Rates { fee: 5, contractor_share: 25 })

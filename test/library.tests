@@ -1,0 +1,36 @@
+// Sees only what another project would. The compiler checks that gmp.stet also exports every type
+// that these calls and their results mention.
+import gmp { Account, Contract, FundTerms, Rates, Refusal, Revision, Routing, Statement }
+
+fn signed() -> Contract {
+  var terms = Contract(Rates { fee: 5, contractor_share: 25 })
+  terms.add_budget_line("steel", 800)
+  terms.add_allowance("stone", 100)
+  terms.add_fund(FundTerms { name: "general", amount: 100, excludes: [gmp.Risk.rework] })
+  terms.send_savings_to("general")
+  terms
+}
+
+test "a user can make every call, and read what it gives" {
+  var job = Account(signed())
+  job.award("steel", 780)
+  job.settle("stone", 160)
+  job.add_cost("canopy", 40, gmp.Cause.unapproved_scope)
+  job.add_cost("crane", 30, :risk(:weather))
+  job.add_credit("no-stair", 20, :approved_scope, "steel")
+  expect job.approve("canopy").after.ceiling == 1134
+
+  revision: Revision = job.reclassify("crane", :risk(:rework))
+  expect revision.rerouted.map(entry => entry.name) == ["crane"]
+  expect job.ledger.routing(3) == Routing { ceiling: 0, funds: [0], set_aside: 0, contractor: 30 }
+  expect job.ledger.position().funds[0].balance == 120
+
+  final: Statement = job.statement()
+  expect (final.fee, final.owner_savings, final.contractor_savings) == (54, 90, 30)
+}
+
+test "a user can tell one refusal from another" {
+  var job = Account(signed())
+  expect job.award("glass", 1) fails Refusal.no_such_budget_line("glass")
+  expect job.add_cost("moon", gmp.max_turnover, :approved_scope) fails Refusal.too_much_money
+}

@@ -50,10 +50,14 @@ The savings are what's left in the funds, and what was set aside.
 
 ## The library
 
-It's in src/gmp/, and does no input or output. Draw up a `Contract`, open an `Account` on it, and call
-`award`, `settle`, `add_cost`, `add_credit`, `approve`, `reclassify` and `statement`. A call that's
-turned down fails with a `Refusal`. [examples/library.stet](examples/library.stet) is a short program
-to start from.
+In your own project, run `stet add DIR builders/gmp`, where DIR is this folder and `builders` is any
+scope that you like. Then write `import builders/gmp`. [gmp.stet](gmp.stet) lists what that gives you,
+and the code is in src/gmp/. It does no input or output.
+
+Draw up a `Contract`, open an `Account` on it, and call `award`, `settle`, `add_cost`, `add_credit`,
+`approve`, `reclassify` and `statement`. A call that's turned down fails with a `Refusal`.
+[examples/library.stet](examples/library.stet) is a short program to start from, once its import has
+your scope.
 
 ## What's proved
 

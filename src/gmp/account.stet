@@ -1,5 +1,4 @@
-// The library's way in. Draw up a Contract, open an Account on it, enter what happens on the job,
-// and ask for a Statement at any time. A call that fails with a Refusal changes nothing.
+// A job's account, where its events are entered. A call that fails with a Refusal changes nothing.
 must not panic
 
 import ./causes { Cause }
@@ -82,7 +81,8 @@ pub fn Account.new(contract: Contract) -> Account {
 }
 
 // Awards the subcontract for a budget line. The cause is why its price differs from the budget.
-pub fn Account.award(edit self, name: Str, price: Amount, cause: Cause = :risk(:buyout)) {
+pub fn Account.award(edit self, name: Str, price: Amount, cause: Cause = :risk(:buyout))
+    fails Refusal {
   claim succeeds == (@contract.budget.has(name) and (old self).can_enter(name, price))
   claim if succeeds {
     @ledger.changes
@@ -99,7 +99,7 @@ pub fn Account.award(edit self, name: Str, price: Amount, cause: Cause = :risk(:
 }
 
 // Replaces an allowance with its real price, and moves the ceiling by the difference.
-pub fn Account.settle(edit self, name: Str, price: Amount) {
+pub fn Account.settle(edit self, name: Str, price: Amount) fails Refusal {
   claim succeeds == (@contract.allowances.has(name) and (old self).can_enter(name, price))
   claim if succeeds {
     @ledger.changes
@@ -121,7 +121,7 @@ pub fn Account.settle(edit self, name: Str, price: Amount) {
 }
 
 // Enters a cost that the budget has no line for.
-pub fn Account.add_cost(edit self, name: Str, amount: Amount, cause: Cause) {
+pub fn Account.add_cost(edit self, name: Str, amount: Amount, cause: Cause) fails Refusal {
   claim succeeds
     == (not @contract.budget.has(name)
       and not @contract.allowances.has(name)
@@ -136,7 +136,8 @@ pub fn Account.add_cost(edit self, name: Str, amount: Amount, cause: Cause) {
 }
 
 // Takes an amount off an awarded subcontract, as for work that's deleted or done more cheaply.
-pub fn Account.add_credit(edit self, name: Str, amount: Amount, cause: Cause, subcontract: Str) {
+pub fn Account.add_credit(edit self, name: Str, amount: Amount, cause: Cause, subcontract: Str)
+    fails Refusal {
   claim if succeeds {
     @ledger.changes
       == old @ledger.changes + [Change { name, budgeted: 0, spent: -amount, reason: :cause(cause) }]
@@ -160,7 +161,7 @@ fn Account.is_taken(self, name: Str) -> Bool {
 
 // Gives an award, a cost or a credit a new cause. It keeps its place, and every later draw is
 // replayed.
-pub fn Account.reclassify(edit self, name: Str, cause: Cause) -> Revision {
+pub fn Account.reclassify(edit self, name: Str, cause: Cause) -> Revision fails Refusal {
   claim @ledger.positions[0] == old @ledger.positions[0]
   claim @ledger.find(name) == (old @ledger).find(name)
   claim if succeeds {
@@ -180,7 +181,7 @@ pub fn Account.reclassify(edit self, name: Str, cause: Cause) -> Revision {
 }
 
 // Records the owner's approval of a scope change that was entered without it.
-pub fn Account.approve(edit self, name: Str) -> Revision {
+pub fn Account.approve(edit self, name: Str) -> Revision fails Refusal {
   claim if succeeds {
     @ledger.find(name) is some(at)
       and (old @ledger).changes[at].reason == :cause(:unapproved_scope)

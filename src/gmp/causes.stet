@@ -1,5 +1,5 @@
 // Why a cost differs from the budget.
-import ./money { Amount, Usd }
+import ./money { Amount, Usd, max_turnover }
 
 pub type Cause = approved_scope | unapproved_scope | risk(Risk)
 
@@ -27,8 +27,8 @@ pub fn ByRisk.get(self, risk: Risk) -> Amount { @amounts[Int(risk)] }
 
 pub spec fn ByRisk.total(self) -> Usd { @amounts.sum() }
 
-pub fn ByRisk.add(edit self, risk: Risk, amount: Usd) {
-  require @get(risk) + amount >= 0
+internal fn ByRisk.add(edit self, risk: Risk, amount: Usd) {
+  require 0 <= @get(risk) + amount <= max_turnover
   claim @total() == (old self).total() + amount
   claim @get(risk) == (old self).get(risk) + amount
   claim every other: Risk { other == risk or @get(other) == (old self).get(other) }

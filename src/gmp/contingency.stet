@@ -1,6 +1,6 @@
 // Contingency funds, and the order in which they pay and are repaid.
 import ./causes { ByRisk, Risk }
-import ./money { Amount, Usd }
+import ./money { Amount, Usd, max_turnover }
 
 pub data FundTerms { name: Text, amount: Amount, excludes: List<Risk> = [] }
 
@@ -13,8 +13,11 @@ pub type Fund {
   claim @balance >= 0
   claim every risk in @terms.excludes { @paid.get(risk) == 0 }
   claim @balance == @terms.amount + @deposited - @paid.total()
+  claim @terms.amount + @deposited <= max_turnover
 
-pub fn Fund.new(terms: FundTerms) -> Fund {
+internal fn Fund.new(terms: FundTerms) -> Fund {
+  require terms.amount <= max_turnover
+
   Fund { terms: Frozen.of(terms), deposited: 0, paid: ByRisk(), balance: terms.amount }
 }
 
@@ -30,7 +33,9 @@ pub spec fn Fund.differs_only_in(self, risk: Risk, before: Fund) -> Bool {
     and every other: Risk { other == risk or @paid.get(other) == before.paid.get(other) }
 }
 
-pub fn Fund.deposit(edit self, amount: Amount) {
+internal fn Fund.deposit(edit self, amount: Amount) {
+  require @terms.amount + @deposited + amount <= max_turnover
+
   @deposited += amount
   @balance += amount
 }
@@ -52,7 +57,7 @@ fn Fund.recover(edit self, risk: Risk, credit: Amount) -> Amount {
 }
 
 // Draws a cost from the funds, first to last, and returns what none of them could pay.
-pub fn draw(edit funds: List<Fund>, risk: Risk, cost: Amount) -> Amount {
+internal fn draw(edit funds: List<Fund>, risk: Risk, cost: Amount) -> Amount {
   claim result <= cost
   claim result == max(
     cost - (old funds).sum(fund => if fund.terms.excludes.has(risk) { 0 } else { fund.balance }),
@@ -91,7 +96,7 @@ pub fn draw(edit funds: List<Fund>, risk: Risk, cost: Amount) -> Amount {
 }
 
 // Undoes a risk's draws, last fund first, and returns the part of the credit that's left over.
-pub fn repay(edit funds: List<Fund>, risk: Risk, credit: Amount) -> Amount {
+internal fn repay(edit funds: List<Fund>, risk: Risk, credit: Amount) -> Amount {
   claim result <= credit
   claim funds.sum(fund => fund.paid.get(risk))
     == (old funds).sum(fund => fund.paid.get(risk)) - (credit - result)

@@ -37,7 +37,7 @@ pub fn Contract.new(rates: Rates) -> Contract {
   Contract { rates }
 }
 
-pub fn Contract.add_budget_line(edit self, name: Str, amount: Amount) {
+pub fn Contract.add_budget_line(edit self, name: Str, amount: Amount) fails Refusal {
   claim succeeds == (old self).has_room_for(name, amount)
   claim if succeeds { @budget.get(name) == amount }
   claim every other: Text {
@@ -52,7 +52,7 @@ pub fn Contract.add_budget_line(edit self, name: Str, amount: Amount) {
 }
 
 // Adds a placeholder for work whose real price will move the ceiling.
-pub fn Contract.add_allowance(edit self, name: Str, amount: Amount) {
+pub fn Contract.add_allowance(edit self, name: Str, amount: Amount) fails Refusal {
   claim succeeds == (old self).has_room_for(name, amount)
   claim if succeeds { @allowances.get(name) == amount }
   claim every other: Text {
@@ -71,7 +71,7 @@ spec fn Contract.has_room_for(self, name: Str, amount: Amount) -> Bool {
 }
 
 // Costs draw on the funds in the order that they're added.
-pub fn Contract.add_fund(edit self, fund: FundTerms) {
+pub fn Contract.add_fund(edit self, fund: FundTerms) fails Refusal {
   claim fails
     == ((old @funds).any(other => other.name == fund.name)
       or old @total + fund.amount > max_turnover)
@@ -84,7 +84,7 @@ pub fn Contract.add_fund(edit self, fund: FundTerms) {
 }
 
 // Has savings top up a fund, where later costs can draw on them. Otherwise they're set aside.
-pub fn Contract.send_savings_to(edit self, name: Str) {
+pub fn Contract.send_savings_to(edit self, name: Str) fails Refusal {
   claim succeeds == (old @savings_fund is none and @funds.any(fund => fund.name == name))
   claim if succeeds { @savings_fund is some(at) and @funds[at].name == name }
   claim identical(self, Contract { ..old self, savings_fund: @savings_fund })

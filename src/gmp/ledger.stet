@@ -64,7 +64,7 @@ internal fn Ledger.post(edit self, change: Change) {
 }
 
 // Gives a change a new cause, and routes it and every later change again.
-pub fn Ledger.reclassify(edit self, at: Size, cause: Cause) {
+internal fn Ledger.reclassify(edit self, at: Size, cause: Cause) {
   require at < @changes.size
   claim if fails { identical(self, old self) }
   claim every name: Text { @find(name) == (old self).find(name) }

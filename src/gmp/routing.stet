@@ -52,7 +52,7 @@ internal fn Position.opening(
   proved require estimates + funds.sum(terms => terms.amount) <= max_turnover
 
   full_funds = funds.map(terms => Fund(terms))
-  original = estimates + full_funds.sum(fund => fund.balance)
+  original = estimates + funds.sum(terms => terms.amount)
   Position { original, unbought: estimates, funds: full_funds, savings_fund, turnover: original }
 }
 

@@ -38,7 +38,16 @@ pub fn Ledger.routing(self, at: Size) -> Routing {
   claim never panics
   claim result.ceiling + result.funds.sum() + result.set_aside + result.contractor
     == @changes[at].spent - @changes[at].budgeted
-  claim result.contractor == @positions[at + 1].absorbed - @positions[at].absorbed
+
+  // Each part is put down to whoever's balance it moved.
+  spec before = @positions[at]
+  spec after = @positions[at + 1]
+  claim result.ceiling == @changes[at].ceiling_move()
+  claim result.set_aside == before.set_aside - after.set_aside
+  claim result.contractor == after.absorbed - before.absorbed
+  claim result.funds.size == before.funds.size and every index, part in result.funds {
+    part == before.funds[index].balance - after.funds[index].balance
+  }
 
   Routing.between(@positions[at], @positions[at + 1])
 }

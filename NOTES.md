@@ -5,11 +5,24 @@ SPEC.md leaves these open. Each has the answer that the program gives today.
 - **What is the fee a percentage of?** Of the budget, allowances and contingency, as moved by approved
   scope and settled allowances. It's inside the ceiling. A fee on actual cost would reward overruns.
 - **Who carries a scope change until it's approved?** The contractor. It never draws on contingency.
-- **Which fund pays when several could?** They pay in the order that the contract lists them.
+- **Which fund pays when several could?** They pay in the order that the contract lists them. So a
+  general fund that's listed first can run out while a narrower one is still full.
 - **Does a later saving repay what the contractor absorbed?** Only if both are for the same risk. So a
-  job can end with both absorbed costs and shared savings, and the order of its entries matters.
+  job can end with both absorbed costs and shared savings.
+- **Should an earlier saving offset a later overrun for the same risk?** It doesn't, unless a fund that
+  covers the risk receives savings, so the order of entries matters. With no contingency, credit a
+  defaulted subcontract of 900 and then enter its replacement at 950: the contractor absorbs 950, and
+  900 is shared as savings. In the other order it absorbs 50. Netting each risk would give 50 in both.
 - **Does the contractor share in scope that it dropped without approval?** Yes. That's set aside as
-  savings until it's approved, and doesn't repay unapproved scope that the contractor absorbed.
+  savings until it's approved. At a 25% share, dropping a line of 900 earns the contractor 225. The
+  alternative is to hold that money outside the split.
+- **Does taking back unapproved scope repay the contractor?** No. If an unapproved extra of 100 is
+  credited back, the contractor still absorbs 100, and 100 is shared as savings. The alternative is to
+  repay the contractor first, as for a risk.
+- **Who gets an approved credit for work that the contractor partly absorbed?** The owner gets all of
+  it. Cancel a line of 900 that was awarded at 1,000, and the ceiling falls by 1,000 while the
+  contractor still absorbs 100. If the owner hasn't yet paid for other work, that credit is refused, as
+  is a new cause that leads to it. The alternative is to repay the contractor's part first.
 - **May later costs use what an award saved?** Only if the contract names a fund to receive savings.
 
 ## Rules that must always hold

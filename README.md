@@ -85,7 +85,8 @@ These are proved of the library, for every contract and every sequence of calls.
   name is allowed and its amount is within the limit. No name is entered twice. A refused call changes
   nothing.
 - **No overflow.** No call on a `Contract` or an `Account` can overflow or otherwise panic, short of
-  running out of memory.
+  running out of memory. But a caller that makes a negative `Amount`, or a `Percent` outside 0 to 100,
+  panics before the call, so test an outside number with `Amount.of` or `Percent.of`.
 
 The proofs stop at the library's calls. They say nothing of the journal or the report, or of time and
 memory. Whether an entry's cause is the true one is up to whoever enters it.
@@ -97,14 +98,16 @@ memory. Whether an entry's cause is the true one is up to whoever enters it.
   statement, routing and revision. It draws jobs of 24 events, with up to four funds, rates to four
   places and amounts up to the limit. Examples check a contract's refusals.
 - The journal. On the same drawn jobs, it has to give the account that the library's calls give, or
-  name the line that the library refuses. Examples check malformed lines.
+  name the line that the library refuses. Drawn cases check line endings and bytes that aren't UTF-8,
+  and examples check malformed lines.
 - The report. On those jobs, each figure that the command prints has to be the library's, under the
   right label, and the printed parts have to add up to their totals. Examples check the layout and the
   exit codes.
+- That another project can add the library and call it.
 
 **Checked at run time:** the command's own arithmetic and indexes, and the `require` lines of the
 library's inner parts, such as `Position`, if a program calls those directly.
 
 A journal of 100,000 costs takes under a second and about 170 MB. Each approval or reclassification
 replays everything after its entry, so 10,000 costs that are all approved at the very end take about
-7 seconds.
+7 seconds, and twice as many take four times as long.

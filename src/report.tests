@@ -1,4 +1,4 @@
-// Reads back what the real command prints for drawn jobs.
+// Reads back what the real command prints, for drawn jobs and for some that were worked by hand.
 import server/scenarios { run_command }
 import ./drawn_journals { Style, figure, word_for }
 import ./gmp/causes { Risk }
@@ -208,4 +208,75 @@ test "the entries that a revision lists account for all of its change" (draw: Dr
     // What the ceiling and the contractor take on, contingency and savings are spared.
     expect owner_savings + contractor_savings == ceiling - fee + absorbed
   }
+}
+
+// The rest are the owner's worked cases, which all have these rates.
+fn worked(lines: [Str]) -> List<Section> {
+  printed_for("contract fee 4% contractor_share 25%\n" + lines.join("\n"))
+}
+
+fn bearers_of(report: [Section], name: Str) -> Text {
+  (rows_under(report, "Entry").first_where(row => row[0] == name) else panic("no {name}"))[4]
+}
+
+const absorbed_label = "Absorbed by the contractor"
+const savings_label = "Savings, if the rest goes to budget"
+const price_label = "Owner's final price, on the same basis"
+
+test "a defaulted subcontract's credit offsets its replacement, in either order" with scenarios {
+  credit = "credit gone 900 sub_default from steel"
+  replacement = "cost redo 950 sub_default"
+  report = worked(["budget steel 900", "award steel 900", credit, replacement])
+  expect bearers_of(report, "gone") == "savings -900.00"
+  expect bearers_of(report, "redo") == "savings 900.00; contractor 50.00"
+  expect (stated(report, absorbed_label), stated(report, savings_label)) == (50, 0)
+  expect (stated(report, "Ceiling"), stated(report, price_label)) == (936, 936)
+
+  swapped = worked(["budget steel 900", "award steel 900", replacement, credit])
+  expect swapped.last_items(4) == report.last_items(4)
+}
+
+test "a low award offsets a high one, in either order" with scenarios {
+  budget = "budget a 1,000,000\nbudget b 1,000,000"
+  report = worked([budget, "award a 900,000", "award b 1,100,000"])
+  expect bearers_of(report, "b") == "savings 100,000.00"
+  expect (stated(report, absorbed_label), stated(report, savings_label)) == (0, 0)
+  expect stated(report, price_label) == 2_080_000
+
+  swapped = worked([budget, "award b 1,100,000", "award a 900,000"])
+  expect swapped.last_items(4) == report.last_items(4)
+}
+
+test "an overrun uses its own risk's savings before a fund, and no other risk's" with scenarios {
+  report = worked([
+    "budget a 1,000",
+    "budget b 1,000",
+    "fund general 50",
+    "award a 900",
+    "cost storm 30 weather",
+    "award b 1,150",
+  ])
+
+  expect bearers_of(report, "storm") == "general fund 30.00"
+  expect bearers_of(report, "b") == "general fund 20.00; savings 100.00; contractor 30.00"
+  expect (stated(report, absorbed_label), stated(report, savings_label)) == (30, 0)
+  expect stated(report, price_label) == 2132
+}
+
+test "a saving is set aside if the savings fund excludes its risk" with scenarios {
+  report = worked([
+    "budget steel 900",
+    "fund general 100 excludes sub_default",
+    "savings to general",
+    "award steel 900",
+    "credit gone 900 sub_default from steel",
+    "cost storm 150 weather",
+    "cost redo 950 sub_default",
+  ])
+
+  expect bearers_of(report, "gone") == "savings -900.00"
+  expect bearers_of(report, "storm") == "general fund 100.00; contractor 50.00"
+  expect bearers_of(report, "redo") == "savings 900.00; contractor 50.00"
+  expect rows_under(report, "Fund") == [["general", "100.00", "0.00", "100.00", "0.00"]]
+  expect (stated(report, absorbed_label), stated(report, price_label)) == (100, 1040)
 }

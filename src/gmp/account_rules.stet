@@ -53,3 +53,20 @@ pub proof fn a_risk_is_borne_for_what_it_cost(job: Account, count: Size, risk: R
     a_risk_is_borne_until_it_is_repaid(job.ledger.positions[count - 1], changes[count - 1], risk)
   }
 }
+
+// Unless a fund receives a risk's savings, the contractor and the funds together bear just its net
+// overrun. So the order of the entries can't change that amount.
+pub proof fn a_risk_is_netted_over_the_job(job: Account, count: Size, risk: Risk) {
+  require count <= job.ledger.changes.size
+  require if job.contract.savings_fund is some(at) { job.contract.funds[at].excludes.has(risk) }
+
+  spec now = job.ledger.positions[count]
+  spec changes = job.ledger.changes[..count]
+  spec net = differences(changes, :cause(:risk(risk)))
+  claim borne_for(now, risk) == max(net, 0)
+
+  if count > 0 {
+    a_risk_is_netted_over_the_job(job, count - 1, risk)
+    a_risk_is_borne_until_it_is_repaid(job.ledger.positions[count - 1], changes[count - 1], risk)
+  }
+}

@@ -26,6 +26,7 @@ fn queue_for(
   cause: Cause?,
   is_saving: Bool,
 ) -> List<(Payer, Int?)> {
+  saved = -paid_by(earlier.filter(payment => payment.cause == cause), :set_aside)
   risk = match cause else :approved_scope {
     :approved_scope => return [(:ceiling, none)]
     :unapproved_scope => return [(if is_saving { :set_aside } else { :contractor }, none)]
@@ -40,8 +41,15 @@ fn queue_for(
       queue.push((:fund(fund.name), paid_by(alike, :fund(fund.name))))
     }
 
-    queue.push((if terms.savings_fund is some(name) { :fund(name) } else { :set_aside }, none))
+    for fund in terms.funds {
+      if terms.savings_fund == fund.name and not fund.excludes.has(risk) {
+        queue.push((:fund(fund.name), none))
+      }
+    }
+
+    queue.push((:set_aside, none))
   } else {
+    queue.push((:set_aside, saved))
     for fund in terms.funds {
       if fund.excludes.has(risk) { continue }
       queue.push((:fund(fund.name), fund.amount.units - paid_by(earlier, :fund(fund.name))))

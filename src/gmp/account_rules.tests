@@ -1,0 +1,25 @@
+// Looks for harms in drawn jobs. It reads only the entries' routings, as a client would.
+import ./drawn_jobs { Draw }
+
+test "what's set aside from a risk is kept for it, and used before anyone pays for it" (
+  draw: Draw,
+) {
+  var job = drawn_jobs.open(draw.terms())
+  for event in draw.events() {
+    _ = drawn_jobs.enter(edit job, event) catch _ { continue }
+  }
+
+  for last, change in job.ledger.changes {
+    if change.reason is not :cause(:risk(_)) { continue }
+    alike = List
+      .filled_by(last + 1, at => at)
+      .filter(at => job.ledger.changes[at].reason == change.reason)
+      .map(at => job.ledger.routing(at))
+
+    set_aside = -alike.sum(parts => parts.set_aside)
+    expect set_aside >= 0
+    if set_aside == 0 { continue }
+    expect alike.sum(parts => parts.contractor) == 0
+    for at in 0..job.contract.funds.size { expect alike.sum(parts => parts.funds[at]) == 0 }
+  }
+}

@@ -9,10 +9,6 @@ SPEC.md leaves these open. Each has the answer that the program gives today.
   general fund that's listed first can run out while a narrower one is still full.
 - **Does a later saving repay what the contractor absorbed?** Only if both are for the same risk. So a
   job can end with both absorbed costs and shared savings.
-- **Should an earlier saving offset a later overrun for the same risk?** It doesn't, unless a fund that
-  covers the risk receives savings, so the order of entries matters. With no contingency, credit a
-  defaulted subcontract of 900 and then enter its replacement at 950: the contractor absorbs 950, and
-  900 is shared as savings. In the other order it absorbs 50. Netting each risk would give 50 in both.
 - **Does the contractor share in scope that it dropped without approval?** Yes. That's set aside as
   savings until it's approved. At a 25% share, dropping a line of 900 earns the contractor 225. The
   alternative is to hold that money outside the split.
@@ -23,7 +19,7 @@ SPEC.md leaves these open. Each has the answer that the program gives today.
   it. Cancel a line of 900 that was awarded at 1,000, and the ceiling falls by 1,000 while the
   contractor still absorbs 100. If the owner hasn't yet paid for other work, that credit is refused, as
   is a new cause that leads to it. The alternative is to repay the contractor's part first.
-- **May later costs use what an award saved?** Only if the contract names a fund to receive savings.
+- **May another risk's later costs use what an award saved?** Only through the savings fund.
 
 ## Rules that must always hold
 1. The ceiling moves only for approved scope changes and settled allowances.
@@ -33,8 +29,10 @@ SPEC.md leaves these open. Each has the answer that the program gives today.
 5. The owner never pays more than the ceiling, and the two shares add up to the savings.
 6. After a cause is reclassified, the account is as if that cause had been entered from the start.
 7. An entry that's refused changes nothing.
-8. Savings that were set aside never pay for a cost.
+8. Savings that were set aside never pay for another cause.
 9. Each figure in the report is the library's, and the printed parts add up to their totals.
+10. Neither the contractor nor a fund is left paying for a risk while savings from that same risk are
+    set aside.
 
 ## Other rules
 - The fee is rounded once, on the total, to the nearest cent, and a half goes up.

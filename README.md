@@ -43,10 +43,11 @@ The *risks* are `buyout`, `design_gap`, `site_condition`, `weather`, `escalation
 |-|-|-|
 | `approved_scope`, or a settled allowance | The ceiling rises | The ceiling falls |
 | `unapproved_scope` | The contractor absorbs it | It's set aside as savings |
-| A risk | The funds pay in order, and the contractor absorbs the rest | It repays what the contractor, and then the funds from last to first, paid for that risk. The rest tops up the savings fund, or else is set aside |
+| A risk | It first uses what's still set aside from that risk. Then the funds pay in order, and the contractor absorbs the rest | It repays what the contractor, and then the funds from last to first, paid for that risk. The rest tops up the savings fund if that fund covers the risk, or else is set aside for that risk |
 
 The ceiling is the budget, allowances and contingency, moved as above, plus the fee on that total.
-The savings are what's left in the funds, and what was set aside.
+The savings are what's left in the funds, and what's still set aside. In an entry's routing, the
+savings part is negative for what it sets aside, and positive for what it uses.
 
 ## The library
 
@@ -70,11 +71,14 @@ These are proved of the library, for every contract and every sequence of calls.
   savings.
 - **Every cent.** What the owner pays and what the contractor absorbs add up to every cent entered as
   spent, and neither is negative. The parts of each entry's routing add up to its difference.
-- **Who bears a difference.** Each entry follows the table above, to the cent. So the contractor
-  absorbs exactly the overruns of unapproved scope and what the eligible funds can't pay, and a saving
-  repays only what was paid for its own risk. Savings that were set aside are never spent, and nobody
-  gains by an overrun or loses by a saving. See [routing_rules.stet](src/gmp/routing_rules.stet), and
-  for a whole job, [account_rules.stet](src/gmp/account_rules.stet).
+- **Who bears a difference.** Each entry follows the table above, to the cent. So a saving repays
+  only what was paid for its own cause, and savings that were set aside never pay for another cause.
+  No part of an overrun's routing is negative, and no part of a saving's is positive. See
+  [routing_rules.stet](src/gmp/routing_rules.stet).
+- **Netting.** Neither the contractor nor a fund is left paying for a risk while savings from it are
+  set aside. Unless the savings fund covers a risk, they together bear just its net overrun, and just
+  its net saving is set aside, whatever the order of the entries. See
+  [account_rules.stet](src/gmp/account_rules.stet).
 - **The fee and the split.** The fee is the contract's rate on the ceiling before the fee, to the
   nearest cent. The contractor's share is its rate on the savings, rounded down, and the owner has the
   rest. An overrun never adds to the savings, and the owner's final price is at most the ceiling.

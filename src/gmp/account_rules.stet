@@ -46,7 +46,8 @@ pub proof fn a_risk_is_borne_for_what_it_cost(job: Account, count: Size, risk: R
   spec now = job.ledger.positions[count]
   spec changes = job.ledger.changes[..count]
   spec borne = borne_for(now, risk)
-  claim differences(changes, :cause(:risk(risk))) <= borne <= overruns(changes, :cause(:risk(risk)))
+  claim differences(changes, :cause(:risk(risk))) <= borne - now.set_aside_risks.get(risk).units
+  claim borne <= overruns(changes, :cause(:risk(risk)))
 
   if count > 0 {
     a_risk_is_borne_for_what_it_cost(job, count - 1, risk)
@@ -55,7 +56,7 @@ pub proof fn a_risk_is_borne_for_what_it_cost(job: Account, count: Size, risk: R
 }
 
 // Unless a fund receives a risk's savings, the contractor and the funds together bear just its net
-// overrun. So the order of the entries can't change that amount.
+// overrun, and just its net saving is set aside. So the order of the entries can't change either.
 pub proof fn a_risk_is_netted_over_the_job(job: Account, count: Size, risk: Risk) {
   require count <= job.ledger.changes.size
   require if job.contract.savings_fund is some(at) { job.contract.funds[at].excludes.has(risk) }
@@ -64,9 +65,11 @@ pub proof fn a_risk_is_netted_over_the_job(job: Account, count: Size, risk: Risk
   spec changes = job.ledger.changes[..count]
   spec net = differences(changes, :cause(:risk(risk)))
   claim borne_for(now, risk) == max(net, 0)
+  claim now.set_aside_risks.get(risk).units == max(-net, 0)
 
   if count > 0 {
     a_risk_is_netted_over_the_job(job, count - 1, risk)
+    the_funds_stay_as_the_contract_gives_them(job, count - 1)
     a_risk_is_borne_until_it_is_repaid(job.ledger.positions[count - 1], changes[count - 1], risk)
   }
 }

@@ -112,6 +112,7 @@ internal spec fn Contract.opens_with(self, position: Position) -> Bool {
     and position.unapproved == 0
     and position.set_aside == 0
     and position.absorbed_risks == ByRisk()
+    and position.set_aside_risks == ByRisk()
     and @governs(position)
     and every at, fund in position.funds {
       fund.balance == @funds[at].amount and fund.deposited == 0 and fund.paid == ByRisk()

@@ -11,11 +11,12 @@ pub type Position {
   pub readonly allowance_changes: Usd = 0,
   pub readonly unbought: Usd,  // budget lines and allowances that are still estimates
   pub readonly spent: Usd = 0,
-  pub readonly reimbursed: Usd = 0,                // by the owner
-  pub readonly absorbed: Usd = 0,                  // by the contractor
-  pub readonly unapproved: Amount = 0,             // the part of `absorbed` that's unapproved scope
+  pub readonly reimbursed: Usd = 0,  // by the owner
+  pub readonly absorbed: Usd = 0,  // by the contractor
+  pub readonly unapproved: Amount = 0,  // the part of `absorbed` that's unapproved scope
   pub readonly absorbed_risks: ByRisk = ByRisk(),  // the rest of it
-  pub readonly set_aside: Amount = 0,              // savings that no cost can draw on
+  pub readonly set_aside: Amount = 0,  // savings that only their own cause can use
+  pub readonly set_aside_risks: ByRisk = ByRisk(),  // the part of them that came from each risk
   pub readonly funds: List<Fund>,
   pub readonly savings_fund: Size?,
   pub readonly turnover: Amount,  // `original` and every amount entered since, whatever its sign
@@ -23,6 +24,14 @@ pub type Position {
   claim if @savings_fund is some(at) { at < @funds.size }
   claim @reimbursed + @absorbed == @spent
   claim @absorbed == @unapproved + @absorbed_risks.total()
+  claim @set_aside >= @set_aside_risks.total()
+
+  // Nobody is left paying for a risk while savings from it are set aside.
+  claim every risk: Risk {
+    if @set_aside_risks.get(risk) > 0 {
+      @absorbed_risks.get(risk) == 0 and every fund in @funds { fund.paid.get(risk) == 0 }
+    }
+  }
 
   // Each cent of the ceiling is paid, still to be spent, or saved.
   claim @reimbursed + @unbought + @set_aside + @funds.sum(fund => fund.balance)
@@ -133,7 +142,10 @@ fn Position.post(edit self, change: Change) {
     // Approval will take this off the ceiling, so no fund may spend it meanwhile.
     :cause(:unapproved_scope) => @set_aside -= difference
     :cause(:risk(risk)) if difference >= 0 => {
-      absorbed = contingency.draw(edit @funds, risk, difference)
+      used = min(difference, @set_aside_risks.get(risk))
+      @set_aside -= used
+      @set_aside_risks.add(risk, -used)
+      absorbed = contingency.draw(edit @funds, risk, difference - used)
       @absorbed_risks.add(risk, absorbed)
     }
     // The contractor is the last to pay for a risk, and so the first to be repaid.
@@ -141,7 +153,12 @@ fn Position.post(edit self, change: Change) {
       absorbed = -min(-difference, @absorbed_risks.get(risk))
       @absorbed_risks.add(risk, absorbed)
       saving = contingency.repay(edit @funds, risk, absorbed - difference)
-      if @savings_fund is some(at) { @funds[at].deposit(saving) } else { @set_aside += saving }
+      if @savings_fund is some(at) and not @funds[at].terms.excludes.has(risk) {
+        @funds[at].deposit(saving)
+      } else {
+        @set_aside += saving
+        @set_aside_risks.add(risk, saving)
+      }
     }
   }
 

@@ -33,12 +33,22 @@ pub proof fn the_contractor_alone_bears_unapproved_scope(before: Position, chang
     and after.set_aside == before.set_aside + max(-difference, 0)
 }
 
+pub proof fn an_overrun_first_uses_its_own_savings(before: Position, change: Change, risk: Risk) {
+  require before.can_take(change)
+  require change.reason == :cause(:risk(risk)), change.spent >= change.budgeted
+
+  spec after = before.after(change)
+  spec used = min(change.spent - change.budgeted, before.set_aside_risks.get(risk))
+  claim after.set_aside == before.set_aside - used
+    and after.set_aside_risks.get(risk) == before.set_aside_risks.get(risk) - used
+}
+
 pub proof fn funds_pay_for_a_risk_in_order(before: Position, change: Change, risk: Risk) {
   require before.can_take(change)
   require change.reason == :cause(:risk(risk)), change.spent >= change.budgeted
 
   spec after = before.after(change)
-  claim after.set_aside == before.set_aside and every at, fund in after.funds {
+  claim every at, fund in after.funds {
     fund.balance <= before.funds[at].balance and fund.differs_only_in(risk, before.funds[at])
   }
 
@@ -62,7 +72,7 @@ pub proof fn the_contractor_absorbs_what_the_funds_cannot_pay(
   spec after = before.after(change)
   spec cover =
     before.funds.sum(fund => if fund.terms.excludes.has(risk) { 0 } else { fund.balance })
-  spec shortfall = max(change.spent - change.budgeted - cover, 0)
+  spec shortfall = max(change.spent - change.budgeted - before.set_aside_risks.get(risk) - cover, 0)
   claim after.absorbed == before.absorbed + shortfall
     and after.absorbed_risks.get(risk) == before.absorbed_risks.get(risk) + shortfall
 }
@@ -89,6 +99,10 @@ pub proof fn a_saving_repays_the_contractor_and_then_the_funds(
   }
 }
 
+pub spec fn has_savings_fund_for(position: Position, risk: Risk) -> Bool {
+  position.savings_fund is some(at) and not position.funds[at].terms.excludes.has(risk)
+}
+
 pub proof fn the_rest_of_a_saving_goes_where_the_contract_says(
   before: Position,
   change: Change,
@@ -100,20 +114,24 @@ pub proof fn the_rest_of_a_saving_goes_where_the_contract_says(
   spec after = before.after(change)
   spec owed = before.absorbed_risks.get(risk) + before.funds.sum(fund => fund.paid.get(risk))
   spec rest = max(change.budgeted - change.spent - owed, 0)
-  claim after.set_aside == before.set_aside + if before.savings_fund is none { rest } else { 0 }
+  spec top_up = if has_savings_fund_for(before, risk) { rest } else { 0 }
+  claim after.set_aside == before.set_aside + (rest - top_up)
+    and after.set_aside_risks.get(risk) == before.set_aside_risks.get(risk) + (rest - top_up)
 
   claim every at, fund in after.funds {
-    fund.deposited == before.funds[at].deposited + if before.savings_fund == at { rest } else { 0 }
+    fund.deposited
+      == before.funds[at].deposited + if before.savings_fund == at { top_up } else { 0 }
   }
 }
 
-// So a saving repays nothing that was paid for another risk.
+// So a saving repays nothing that was paid for another risk, and an overrun uses nothing it saved.
 pub proof fn a_change_is_booked_to_its_own_risk(before: Position, change: Change, other: Risk) {
   require before.can_take(change)
   require change.reason != :cause(:risk(other))
 
   spec after = before.after(change)
   claim after.absorbed_risks.get(other) == before.absorbed_risks.get(other)
+    and after.set_aside_risks.get(other) == before.set_aside_risks.get(other)
     and every at, fund in after.funds { fund.paid.get(other) == before.funds[at].paid.get(other) }
 }
 
@@ -132,7 +150,11 @@ pub proof fn a_risk_is_borne_until_it_is_repaid(before: Position, change: Change
     0
   }
 
-  claim borne_for(after, risk) == max(borne_for(before, risk) + difference, 0)
+  spec net = borne_for(before, risk) - before.set_aside_risks.get(risk).units + difference
+  claim borne_for(after, risk) == max(net, 0)
+
+  spec left = after.set_aside_risks.get(risk).units
+  claim if has_savings_fund_for(before, risk) { left <= max(-net, 0) } else { left == max(-net, 0) }
 
   if change.reason != :cause(:risk(risk)) {
     a_change_is_booked_to_its_own_risk(before, change, risk)
@@ -140,13 +162,18 @@ pub proof fn a_risk_is_borne_until_it_is_repaid(before: Position, change: Change
 }
 
 // The rest are the harms that no routing may do, whatever the table says.
-pub proof fn savings_that_were_set_aside_are_never_spent(before: Position, change: Change) {
+pub proof fn savings_that_were_set_aside_never_pay_for_another_cause(
+  before: Position,
+  change: Change,
+) {
   require before.can_take(change)
 
   spec after = before.after(change)
-  claim after.set_aside >= before.set_aside
+  spec own = if change.reason is :cause(:risk(risk)) { before.set_aside_risks.get(risk) } else { 0 }
+  claim after.set_aside >= before.set_aside - own
 }
 
+// At most, the owner gives back what that risk had saved.
 pub proof fn the_owner_never_pays_for_a_risk_that_every_fund_excludes(
   before: Position,
   change: Change,
@@ -157,7 +184,8 @@ pub proof fn the_owner_never_pays_for_a_risk_that_every_fund_excludes(
   require every fund in before.funds { fund.terms.excludes.has(risk) }
 
   spec after = before.after(change)
-  claim after.reimbursed <= before.reimbursed + change.budgeted
+  claim after.reimbursed + after.set_aside_risks.get(risk)
+    <= before.reimbursed + before.set_aside_risks.get(risk) + change.budgeted
 }
 
 pub proof fn nobody_gains_by_an_overrun_or_loses_by_a_saving(before: Position, change: Change) {

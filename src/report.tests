@@ -220,6 +220,7 @@ fn bearers_of(report: [Section], name: Str) -> Text {
 }
 
 const absorbed_label = "Absorbed by the contractor"
+const unapproved_label = "of which unapproved scope"
 const savings_label = "Savings, if the rest goes to budget"
 const price_label = "Owner's final price, on the same basis"
 
@@ -279,4 +280,41 @@ test "a saving is set aside if the savings fund excludes its risk" with scenario
   expect bearers_of(report, "redo") == "savings 900.00; contractor 50.00"
   expect rows_under(report, "Fund") == [["general", "100.00", "0.00", "100.00", "0.00"]]
   expect (stated(report, absorbed_label), stated(report, price_label)) == (100, 1040)
+}
+
+test "taking back unapproved scope repays the contractor" with scenarios {
+  report = worked([
+    "budget steel 900",
+    "award steel 1,000 unapproved_scope",
+    "credit undo 100 unapproved_scope from steel",
+  ])
+
+  expect bearers_of(report, "undo") == "contractor -100.00"
+  expect (stated(report, absorbed_label), stated(report, unapproved_label)) == (0, 0)
+  expect (stated(report, savings_label), stated(report, price_label)) == (0, 936)
+}
+
+const sign_for_canopy = """
+  budget canopy 900
+  fund general 100.03
+  award canopy 0 unapproved_scope
+  cost sign 200 unapproved_scope
+  """
+
+test "dropped work offsets an unapproved extra, until the owner approves the drop" with scenarios {
+  report = worked([sign_for_canopy])
+  expect bearers_of(report, "sign") == "savings 200.00"
+  expect (stated(report, absorbed_label), stated(report, savings_label)) == (0, 800.03)
+  expect stated(report, "Ceiling") == 1040.03
+
+  approved = worked([sign_for_canopy, "approve canopy"])
+  expect approved[0][7..] == [
+    ["  canopy", "was", "savings -900.00"],
+    ["    now", "ceiling -900.00"],
+    ["  sign", "was", "savings 200.00"],
+    ["    now", "contractor 200.00"],
+  ]
+
+  expect (stated(approved, "Ceiling"), stated(approved, "Fee")) == (104.03, 4)
+  expect (stated(approved, absorbed_label), stated(approved, unapproved_label)) == (200, 200)
 }

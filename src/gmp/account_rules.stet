@@ -34,7 +34,10 @@ pub proof fn scope_and_allowances_are_totaled_apart(job: Account, count: Size) {
   spec changes = job.ledger.changes[..count]
   claim now.scope_changes.units == differences(changes, :cause(:approved_scope))
   claim now.allowance_changes.units == differences(changes, :settled_allowance)
-  claim now.unapproved.units == overruns(changes, :cause(:unapproved_scope))
+
+  // Unapproved scope is netted over the whole job, whatever the order of its entries.
+  spec net = differences(changes, :cause(:unapproved_scope))
+  claim now.unapproved.units == max(net, 0)
 
   if count > 0 { scope_and_allowances_are_totaled_apart(job, count - 1) }
 }

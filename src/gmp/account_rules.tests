@@ -1,7 +1,7 @@
 // Looks for harms in drawn jobs. It reads only the entries' routings, as a client would.
 import ./drawn_jobs { Draw }
 
-test "what's set aside from a risk is kept for it, and used before anyone pays for it" (
+test "what's set aside from a cause is kept for it, and used before anyone pays for it" (
   draw: Draw,
 ) {
   var job = drawn_jobs.open(draw.terms())
@@ -10,7 +10,6 @@ test "what's set aside from a risk is kept for it, and used before anyone pays f
   }
 
   for last, change in job.ledger.changes {
-    if change.reason is not :cause(:risk(_)) { continue }
     alike = List
       .filled_by(last + 1, at => at)
       .filter(at => job.ledger.changes[at].reason == change.reason)

@@ -26,16 +26,19 @@ fn queue_for(
   cause: Cause?,
   is_saving: Bool,
 ) -> List<(Payer, Int?)> {
-  saved = -paid_by(earlier.filter(payment => payment.cause == cause), :set_aside)
+  own = earlier.filter(payment => payment.cause == cause)
+  saved = -paid_by(own, :set_aside)
   risk = match cause else :approved_scope {
     :approved_scope => return [(:ceiling, none)]
-    :unapproved_scope => return [(if is_saving { :set_aside } else { :contractor }, none)]
+    :unapproved_scope if is_saving =>
+      return [(:contractor, paid_by(own, :contractor)), (:set_aside, none)]
+    :unapproved_scope => return [(:set_aside, saved), (:contractor, none)]
     :risk(named) => named
   }
 
   var queue = List<(Payer, Int?)>()
   if is_saving {
-    alike = earlier.filter(payment => payment.cause == cause and not payment.is_surplus)
+    alike = own.filter(payment => not payment.is_surplus)
     queue.push((:contractor, paid_by(alike, :contractor)))
     for fund in reverse terms.funds {
       queue.push((:fund(fund.name), paid_by(alike, :fund(fund.name))))

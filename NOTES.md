@@ -12,9 +12,6 @@ SPEC.md leaves these open. Each has the answer that the program gives today.
 - **Does the contractor share in scope that it dropped without approval?** Yes. That's set aside as
   savings until it's approved. At a 25% share, dropping a line of 900 earns the contractor 225. The
   alternative is to hold that money outside the split.
-- **Does taking back unapproved scope repay the contractor?** No. If an unapproved extra of 100 is
-  credited back, the contractor still absorbs 100, and 100 is shared as savings. The alternative is to
-  repay the contractor first, as for a risk.
 - **Who gets an approved credit for work that the contractor partly absorbed?** The owner gets all of
   it. Cancel a line of 900 that was awarded at 1,000, and the ceiling falls by 1,000 while the
   contractor still absorbs 100. If the owner hasn't yet paid for other work, that credit is refused, as
@@ -31,8 +28,8 @@ SPEC.md leaves these open. Each has the answer that the program gives today.
 7. An entry that's refused changes nothing.
 8. Savings that were set aside never pay for another cause.
 9. Each figure in the report is the library's, and the printed parts add up to their totals.
-10. Neither the contractor nor a fund is left paying for a risk while savings from that same risk are
-    set aside.
+10. Neither the contractor nor a fund is left paying for a cause while savings from that same cause
+    are set aside.
 
 ## Other rules
 - The fee is rounded once, on the total, to the nearest cent, and a half goes up.

@@ -42,12 +42,16 @@ The *risks* are `buyout`, `design_gap`, `site_condition`, `weather`, `escalation
 | Cause | Over budget | Under budget |
 |-|-|-|
 | `approved_scope`, or a settled allowance | The ceiling rises | The ceiling falls |
-| `unapproved_scope` | The contractor absorbs it | It's set aside as savings |
+| `unapproved_scope` | It first uses what's still set aside from unapproved scope, and the contractor absorbs the rest | It repays what the contractor absorbed for unapproved scope, and the rest is set aside |
 | A risk | It first uses what's still set aside from that risk. Then the funds pay in order, and the contractor absorbs the rest | It repays what the contractor, and then the funds from last to first, paid for that risk. The rest tops up the savings fund if that fund covers the risk, or else is set aside for that risk |
 
 The ceiling is the budget, allowances and contingency, moved as above, plus the fee on that total.
 The savings are what's left in the funds, and what's still set aside. In an entry's routing, the
 savings part is negative for what it sets aside, and positive for what it uses.
+
+Unapproved scope is netted over the whole job, and "of which unapproved scope" is what the contractor
+still absorbs for it. That has a limit: a credit isn't matched to a particular extra, so dropped work
+offsets any unapproved extra until the owner approves one of them.
 
 ## The library
 
@@ -75,9 +79,9 @@ These are proved of the library, for every contract and every sequence of calls.
   only what was paid for its own cause, and savings that were set aside never pay for another cause.
   No part of an overrun's routing is negative, and no part of a saving's is positive. See
   [routing_rules.stet](src/gmp/routing_rules.stet).
-- **Netting.** Neither the contractor nor a fund is left paying for a risk while savings from it are
-  set aside. Unless the savings fund covers a risk, they together bear just its net overrun, and just
-  its net saving is set aside, whatever the order of the entries. See
+- **Netting.** Neither the contractor nor a fund is left paying for a cause while savings from it are
+  set aside. For unapproved scope, and for each risk that no savings fund covers, they bear just the
+  net overrun, and just the net saving is set aside, whatever the order of the entries. See
   [account_rules.stet](src/gmp/account_rules.stet).
 - **The fee and the split.** The fee is the contract's rate on the ceiling before the fee, to the
   nearest cent. The contractor's share is its rate on the savings, rounded down, and the owner has the

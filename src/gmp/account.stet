@@ -248,5 +248,8 @@ pub fn Account.statement(self) -> Statement {
   claim result.describes(@ledger.position()) and result.follows(@contract.rates)
 
   proof totals_follow_the_changes(@ledger, @ledger.changes.size)
+
+  // The ceiling isn't negative, since none of its parts is.
+  prove @ledger.position().funds.sum(fund => fund.balance) >= 0
   Statement(@ledger.position(), @contract.rates)
 }

@@ -37,7 +37,7 @@ pub proof fn scope_and_allowances_are_totaled_apart(job: Account, count: Size) {
 
   // Unapproved scope is netted over the whole job, whatever the order of its entries.
   spec net = differences(changes, :cause(:unapproved_scope))
-  claim now.unapproved.units == max(net, 0)
+  claim now.unapproved.units == max(net, 0) and now.dropped.units == max(-net, 0)
 
   if count > 0 { scope_and_allowances_are_totaled_apart(job, count - 1) }
 }

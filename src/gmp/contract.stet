@@ -111,6 +111,7 @@ internal spec fn Contract.opens_with(self, position: Position) -> Bool {
     and position.absorbed == 0
     and position.unapproved == 0
     and position.set_aside == 0
+    and position.dropped == 0
     and position.absorbed_risks == ByRisk()
     and position.set_aside_risks == ByRisk()
     and @governs(position)

@@ -16,7 +16,8 @@ pub type Position {
   pub readonly unapproved: Amount = 0,  // the part of `absorbed` that's unapproved scope
   pub readonly absorbed_risks: ByRisk = ByRisk(),  // the rest of it
   pub readonly set_aside: Amount = 0,  // savings that only their own cause can use
-  pub readonly set_aside_risks: ByRisk = ByRisk(),  // the part of them that came from each risk
+  pub readonly dropped: Amount = 0,  // the part of `set_aside` that's unapproved scope
+  pub readonly set_aside_risks: ByRisk = ByRisk(),  // the rest of it
   pub readonly funds: List<Fund>,
   pub readonly savings_fund: Size?,
   pub readonly turnover: Amount,  // `original` and every amount entered since, whatever its sign
@@ -24,9 +25,10 @@ pub type Position {
   claim if @savings_fund is some(at) { at < @funds.size }
   claim @reimbursed + @absorbed == @spent
   claim @absorbed == @unapproved + @absorbed_risks.total()
-  claim @set_aside >= @set_aside_risks.total()
+  claim @set_aside == @dropped + @set_aside_risks.total()
 
-  // Nobody is left paying for a risk while savings from it are set aside.
+  // Nobody is left paying for a cause while savings from it are set aside.
+  claim if @dropped > 0 { @unapproved == 0 }
   claim every risk: Risk {
     if @set_aside_risks.get(risk) > 0 {
       @absorbed_risks.get(risk) == 0 and every fund in @funds { fund.paid.get(risk) == 0 }
@@ -91,13 +93,10 @@ pub fn Position.after(self, change: Change) -> Position {
   claim result.allowance_changes
     == @allowance_changes
       + if change.reason is :settled_allowance { change.spent - change.budgeted } else { 0 }
-  claim result.unapproved
+  claim result.unapproved - result.dropped
     == @unapproved
-      + if change.reason is :cause(:unapproved_scope) {
-        max(change.spent - change.budgeted, 0)
-      } else {
-        0
-      }
+      - @dropped
+      + if change.reason is :cause(:unapproved_scope) { change.spent - change.budgeted } else { 0 }
 
   // A fund's balance only ever falls for an overrun whose cause is a risk that it covers.
   claim result.funds.size == @funds.size
@@ -136,11 +135,20 @@ fn Position.post(edit self, change: Change) {
     :settled_allowance => @allowance_changes += difference
     :cause(:approved_scope) => @scope_changes += difference
     :cause(:unapproved_scope) if difference >= 0 => {
-      absorbed = difference
-      @unapproved += difference
+      used = min(difference, @dropped)
+      @set_aside -= used
+      @dropped -= used
+      absorbed = difference - used
+      @unapproved += absorbed
     }
     // Approval will take this off the ceiling, so no fund may spend it meanwhile.
-    :cause(:unapproved_scope) => @set_aside -= difference
+    :cause(:unapproved_scope) => {
+      absorbed = -min(-difference, @unapproved)
+      @unapproved += absorbed
+      saving = absorbed - difference
+      @set_aside += saving
+      @dropped += saving
+    }
     :cause(:risk(risk)) if difference >= 0 => {
       used = min(difference, @set_aside_risks.get(risk))
       @set_aside -= used

@@ -28,8 +28,10 @@ test "approved scope and settled allowances move the ceiling either way" {
 test "unapproved scope touches neither the ceiling nor a fund" {
   var position = job(savings_fund: 0)
   expect position.buy(130, :cause(:unapproved_scope)) == Routing { ..nobody, contractor: 30 }
-  expect position.buy(60, :cause(:unapproved_scope)) == Routing { ..nobody, set_aside: -40 }
   expect position.unapproved == 30
+  expect position.buy(60, :cause(:unapproved_scope))
+    == Routing { ..nobody, set_aside: -10, contractor: -30 }
+  expect (position.unapproved, position.dropped) == (0, 10)
 }
 
 test "the contractor absorbs what contingency excludes or can't afford" {

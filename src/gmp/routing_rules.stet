@@ -14,6 +14,7 @@ pub proof fn the_owner_alone_bears_approved_scope_and_allowances(before: Positio
     and after.set_aside == before.set_aside
     and after.absorbed == before.absorbed
     and after.absorbed_risks == before.absorbed_risks
+    and after.set_aside_risks == before.set_aside_risks
     and if change.reason is :settled_allowance {
       after.allowance_changes == before.allowance_changes + difference
     } else {
@@ -21,16 +22,17 @@ pub proof fn the_owner_alone_bears_approved_scope_and_allowances(before: Positio
     }
 }
 
-pub proof fn the_contractor_alone_bears_unapproved_scope(before: Position, change: Change) {
+pub proof fn the_contractor_alone_bears_net_unapproved_scope(before: Position, change: Change) {
   require before.can_take(change)
   require change.reason is :cause(:unapproved_scope)
 
   spec after = before.after(change)
-  spec difference = change.spent - change.budgeted
+  spec net = before.unapproved - before.dropped + change.spent - change.budgeted
   claim after.funds == before.funds
     and after.absorbed_risks == before.absorbed_risks
-    and after.absorbed == before.absorbed + max(difference, 0)
-    and after.set_aside == before.set_aside + max(-difference, 0)
+    and after.set_aside_risks == before.set_aside_risks
+    and after.unapproved == max(net, 0)
+    and after.dropped == max(-net, 0)
 }
 
 pub proof fn an_overrun_first_uses_its_own_savings(before: Position, change: Change, risk: Risk) {
@@ -169,7 +171,12 @@ pub proof fn savings_that_were_set_aside_never_pay_for_another_cause(
   require before.can_take(change)
 
   spec after = before.after(change)
-  spec own = if change.reason is :cause(:risk(risk)) { before.set_aside_risks.get(risk) } else { 0 }
+  spec own = match change.reason {
+    :settled_allowance | :cause(:approved_scope) => 0
+    :cause(:unapproved_scope) => before.dropped
+    :cause(:risk(risk)) => before.set_aside_risks.get(risk)
+  }
+
   claim after.set_aside >= before.set_aside - own
 }
 

@@ -318,3 +318,27 @@ test "dropped work offsets an unapproved extra, until the owner approves the dro
   expect (stated(approved, "Ceiling"), stated(approved, "Fee")) == (104.03, 4)
   expect (stated(approved, absorbed_label), stated(approved, unapproved_label)) == (200, 200)
 }
+
+test "the contractor earns nothing by dropping work without approval" with scenarios {
+  report = worked(["budget canopy 900", "award canopy 0 unapproved_scope"])
+  expect stated(report, "Contractor's share") == 0
+  expect (stated(report, "Owner's share"), stated(report, price_label)) == (900, 36)
+}
+
+test "dropped work is all the owner's, and only the other savings are split" with scenarios {
+  report = worked([sign_for_canopy])
+  expect stated(report, price_label) == 265
+  expect rows_under(report, savings_label) == [
+    ["  Owner's share", "775.03"],
+    ["    of which dropped without approval", "700.00"],
+    ["  Contractor's share", "25.00"],
+  ]
+
+  approved = worked([sign_for_canopy, "approve canopy"])
+  expect stated(approved, price_label) == 29
+  expect rows_under(approved, savings_label) == [
+    ["  Owner's share", "75.03"],
+    ["    of which dropped without approval", "0.00"],
+    ["  Contractor's share", "25.00"],
+  ]
+}

@@ -113,7 +113,8 @@ fn Model.statement(self) -> Statement {
   reimbursed = spent - paid_by(payments, :contractor)
   unbought = @estimates() - entries.sum(entry => entry.budgeted)
   savings = revised - reimbursed - unbought
-  bonus = Int(i128(savings) * terms.rates.contractor_share.units / 1_000_000)
+  dropped = -paid_by(payments.filter(p => p.cause == :unapproved_scope), :set_aside)
+  bonus = Int(i128(savings - dropped) * terms.rates.contractor_share.units / 1_000_000)
   Statement {
     original_ceiling: Usd.units(original + original_fee),
     scope_changes: Usd.units(paid_by(payments.filter(p => p.cause is not none), :ceiling)),

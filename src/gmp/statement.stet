@@ -106,3 +106,17 @@ pub proof fn an_overrun_never_adds_savings(position: Position, change: Change, r
     }
   }
 }
+
+pub proof fn unapproved_scope_leaves_the_contractors_share(
+  position: Position,
+  change: Change,
+  rates: Rates,
+) {
+  require position.cost_ceiling() >= 0, position.can_take(change)
+  require change.reason is :cause(:unapproved_scope)
+  claim if Statement(position, rates) returns before {
+    if position.after(change) returns next and Statement(next, rates) returns after {
+      after.contractor_savings == before.contractor_savings
+    }
+  }
+}

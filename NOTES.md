@@ -9,9 +9,6 @@ SPEC.md leaves these open. Each has the answer that the program gives today.
   general fund that's listed first can run out while a narrower one is still full.
 - **Does a later saving repay what the contractor absorbed?** Only if both are for the same risk. So a
   job can end with both absorbed costs and shared savings.
-- **Does the contractor share in scope that it dropped without approval?** Yes. That's set aside as
-  savings until it's approved. At a 25% share, dropping a line of 900 earns the contractor 225. The
-  alternative is to hold that money outside the split.
 - **Who gets an approved credit for work that the contractor partly absorbed?** The owner gets all of
   it. Cancel a line of 900 that was awarded at 1,000, and the ceiling falls by 1,000 while the
   contractor still absorbs 100. If the owner hasn't yet paid for other work, that credit is refused, as
@@ -30,6 +27,8 @@ SPEC.md leaves these open. Each has the answer that the program gives today.
 9. Each figure in the report is the library's, and the printed parts add up to their totals.
 10. Neither the contractor nor a fund is left paying for a cause while savings from that same cause
     are set aside.
+11. Entering unapproved scope, over or under budget, never changes a fund or the contractor's share of
+    the savings.
 
 ## Other rules
 - The fee is rounded once, on the total, to the nearest cent, and a half goes up.

@@ -53,6 +53,10 @@ Unapproved scope is netted over the whole job, and "of which unapproved scope" i
 still absorbs for it. That has a limit: a credit isn't matched to a particular extra, so dropped work
 offsets any unapproved extra until the owner approves one of them.
 
+What's set aside from unapproved scope counts as savings, but it's all the owner's. It's `dropped` in
+the library's statement, and "of which dropped without approval" in the report. The contractor's share
+is its rate on the other savings.
+
 ## The library
 
 In your own project, run `stet add DIR builders/gmp`, where DIR is this folder and `builders` is any
@@ -84,8 +88,10 @@ These are proved of the library, for every contract and every sequence of calls.
   net overrun, and just the net saving is set aside, whatever the order of the entries. See
   [account_rules.stet](src/gmp/account_rules.stet).
 - **The fee and the split.** The fee is the contract's rate on the ceiling before the fee, to the
-  nearest cent. The contractor's share is its rate on the savings, rounded down, and the owner has the
-  rest. An overrun never adds to the savings, and the owner's final price is at most the ceiling.
+  nearest cent. The contractor's share is its rate on the savings other than work dropped without
+  approval, rounded down, and the owner has the rest. Entering unapproved scope never changes that
+  share, or a fund. An overrun never adds to the savings, and the owner's final price is at most the
+  ceiling.
 - **A reclassification or an approval.** Afterward, every balance is what it would have been with that
   cause from the start. Its `Revision` has the old and new causes and statements, and lists exactly
   the entries that are now borne differently, in order.

@@ -39,6 +39,7 @@ Spent                                   2,941,750.40
 
 Savings, if the rest goes to budget        78,000.00
   Owner's share                            58,500.00
+    of which dropped without approval           0.00
   Contractor's share                       19,500.00
 
 Owner's final price, on the same basis  3,547,700.00

@@ -97,6 +97,7 @@ fn statement_table(totals: Statement) -> Text {
     [],
     row("Savings, if the rest goes to budget", [totals.savings]),
     row("  Owner's share", [totals.owner_savings]),
+    row("    of which dropped without approval", [totals.dropped]),
     row("  Contractor's share", [totals.contractor_savings]),
     [],
     row("Owner's final price, on the same basis", [totals.owner_total]),

@@ -113,6 +113,7 @@ fn expected_statement(totals: Statement) -> List<Section> {
     [
       labeled("Savings, if the rest goes to budget", [totals.savings]),
       labeled("  Owner's share", [totals.owner_savings]),
+      labeled("    of which dropped without approval", [totals.dropped]),
       labeled("  Contractor's share", [totals.contractor_savings]),
     ],
     [
@@ -176,6 +177,12 @@ test "the printed parts add up to their totals" (draw: Draw) with scenarios {
     == stated(report, "Absorbed by the contractor")
   expect entries.sum(row => total_in(row[4], "ceiling"))
     == stated(report, "Approved scope changes") + stated(report, "Settled allowances")
+
+  unapproved = entries.filter(row => row[1] == "unapproved_scope")
+  expect unapproved.sum(row => total_in(row[4], "contractor"))
+    == stated(report, "of which unapproved scope")
+  expect -unapproved.sum(row => total_in(row[4], "savings"))
+    == stated(report, "of which dropped without approval")
 
   funds = rows_under(report, "Fund")
   for row in funds {

@@ -129,6 +129,7 @@ fn Model.statement(self) -> Statement {
     fee: Usd.units(fee),
     savings: Usd.units(savings),
     owner_savings: Usd.units(savings - bonus),
+    dropped: Usd.units(dropped),
     contractor_savings: Usd.units(bonus),
     owner_total: Usd.units(reimbursed + unbought + fee + bonus),
   }

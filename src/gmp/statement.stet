@@ -5,7 +5,7 @@ import ./routing { Position }
 
 pub data Rates {
   fee: Percent,               // of the ceiling before the fee
-  contractor_share: Percent,  // of the savings
+  contractor_share: Percent,  // of the savings, less work dropped without approval
 }
 
 // The savings and `owner_total` are forecasts, which take unbought work at its estimate.
@@ -23,6 +23,7 @@ pub data Statement {
   fee: Usd,
   savings: Usd,
   owner_savings: Usd,
+  dropped: Usd,  // the part of `owner_savings` that's set aside from unapproved scope
   contractor_savings: Usd,
   owner_total: Usd,  // costs, the fee and the contractor's share
 }
@@ -33,7 +34,8 @@ pub spec fn Statement.follows(self, rates: Rates) -> Bool {
   signed = @original_ceiling - (@fee - @fee_change)
   @fee.units == ((@ceiling - @fee).units * rates.fee.units + 500_000) / 1_000_000
     and (@fee - @fee_change).units == (signed.units * rates.fee.units + 500_000) / 1_000_000
-    and @contractor_savings.units == @savings.units * rates.contractor_share.units / 1_000_000
+    and @contractor_savings.units
+      == (@savings - @dropped).units * rates.contractor_share.units / 1_000_000
     and @owner_savings == @savings - @contractor_savings
     and @owner_total == @reimbursed + @unbought + @fee + @contractor_savings
 }
@@ -49,6 +51,7 @@ pub spec fn Statement.describes(self, position: Position) -> Bool {
     and @absorbed == position.absorbed
     and @unapproved == position.unapproved
     and @unbought == position.unbought
+    and @dropped == position.dropped
     and @savings == position.set_aside + position.funds.sum(fund => fund.balance)
 }
 
@@ -59,7 +62,7 @@ pub fn Statement.new(position: Position, rates: Rates) -> Statement {
   claim result.reimbursed + result.absorbed == result.spent and result.spent == position.spent
   claim result.ceiling
     == result.original_ceiling + result.scope_changes + result.allowance_changes + result.fee_change
-  claim result.owner_savings >= 0 and result.contractor_savings >= 0
+  claim result.owner_savings >= result.dropped >= 0 and result.contractor_savings >= 0
   claim result.owner_savings + result.contractor_savings == result.savings
   claim result.owner_total + result.owner_savings == result.ceiling
   claim result.owner_total <= result.ceiling
@@ -67,7 +70,7 @@ pub fn Statement.new(position: Position, rates: Rates) -> Statement {
   original_fee = percent_of(position.original, rates.fee, :half_up)
   fee = percent_of(position.cost_ceiling(), rates.fee, :half_up)
   savings = position.set_aside + position.funds.sum(fund => fund.balance)
-  contractor_savings = percent_of(savings, rates.contractor_share, :down)
+  contractor_savings = percent_of(savings - position.dropped, rates.contractor_share, :down)
   Statement {
     original_ceiling: position.original + original_fee,
     scope_changes: position.scope_changes,
@@ -82,6 +85,7 @@ pub fn Statement.new(position: Position, rates: Rates) -> Statement {
     fee,
     savings,
     owner_savings: savings - contractor_savings,
+    dropped: position.dropped,
     contractor_savings,
     owner_total: position.reimbursed + position.unbought + fee + contractor_savings,
   }

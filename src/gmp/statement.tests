@@ -30,6 +30,7 @@ test "a statement worked by hand" {
     fee: 58,
     savings: 80,
     owner_savings: 60,
+    dropped: 0,
     contractor_savings: 20,
     owner_total: 1158,
   }

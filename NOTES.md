@@ -1,19 +1,7 @@
 # Notes
 
 ## Open questions for the owner
-SPEC.md leaves these open. Each has the answer that the program gives today.
-- **What is the fee a percentage of?** Of the budget, allowances and contingency, as moved by approved
-  scope and settled allowances. It's inside the ceiling. A fee on actual cost would reward overruns.
-- **Who carries a scope change until it's approved?** The contractor. It never draws on contingency.
-- **Which fund pays when several could?** They pay in the order that the contract lists them. So a
-  general fund that's listed first can run out while a narrower one is still full.
-- **Does a later saving repay what the contractor absorbed?** Only if both are for the same risk. So a
-  job can end with both absorbed costs and shared savings.
-- **Who gets an approved credit for work that the contractor partly absorbed?** The owner gets all of
-  it. Cancel a line of 900 that was awarded at 1,000, and the ceiling falls by 1,000 while the
-  contractor still absorbs 100. If the owner hasn't yet paid for other work, that credit is refused, as
-  is a new cause that leads to it. The alternative is to repay the contractor's part first.
-- **May another risk's later costs use what an award saved?** Only through the savings fund.
+None.
 
 ## Rules that must always hold
 1. The ceiling moves only for approved scope changes and settled allowances.

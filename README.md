@@ -49,6 +49,12 @@ The ceiling is the budget, allowances and contingency, moved as above, plus the 
 The savings are what's left in the funds, and what's still set aside. In an entry's routing, the
 savings part is negative for what it sets aside, and positive for what it uses.
 
+Funds pay in the order that they're listed, so list narrow funds first. Otherwise a general fund can
+run out while a narrower one is still full.
+
+A saving never repays another risk, and reaches another risk's later costs only through the savings
+fund. So a job can end with both absorbed costs and shared savings.
+
 Unapproved scope is netted over the whole job, and "of which unapproved scope" is what the contractor
 still absorbs for it. That has a limit: a credit isn't matched to a particular extra, so dropped work
 offsets any unapproved extra until the owner approves one of them.
@@ -56,6 +62,16 @@ offsets any unapproved extra until the owner approves one of them.
 What's set aside from unapproved scope counts as savings, but it's all the owner's. It's `dropped` in
 the library's statement, and "of which dropped without approval" in the report. The contractor's share
 is its rate on the other savings.
+
+An approved credit lowers the ceiling by its whole amount, even if the contractor absorbed part of that
+work, and it's refused if it would give the owner back more than the owner has paid. So cancel an award
+that ran over by two credits. The first takes back the overrun for the award's own cause, and the
+second takes the budget line off the ceiling:
+
+    budget steel 900
+    award steel 1,000
+    credit over 100 buyout from steel             # contractor -100.00
+    credit cancel 900 approved_scope from steel   # ceiling -900.00
 
 ## The library
 

@@ -349,3 +349,16 @@ test "dropped work is all the owner's, and only the other savings are split" wit
     ["  Contractor's share", "25.00"],
   ]
 }
+
+test "two credits cancel an award that ran over" with scenarios {
+  report = worked([
+    "budget steel 900",
+    "award steel 1,000",
+    "credit over 100 buyout from steel",
+    "credit cancel 900 approved_scope from steel",
+  ])
+
+  expect bearers_of(report, "over") == "contractor -100.00"
+  expect bearers_of(report, "cancel") == "ceiling -900.00"
+  for label in ["Ceiling", absorbed_label, price_label] { expect stated(report, label) == 0 }
+}

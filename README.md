@@ -52,8 +52,8 @@ savings part is negative for what it sets aside, and positive for what it uses.
 Funds pay in the order that they're listed, so list narrow funds first. Otherwise a general fund can
 run out while a narrower one is still full.
 
-A saving never repays another risk, and reaches another risk's later costs only through the savings
-fund. So a job can end with both absorbed costs and shared savings.
+A saving never repays another risk. What's left after it repays its own reaches another risk's later
+costs only through the savings fund. So a job can end with both absorbed costs and shared savings.
 
 Unapproved scope is netted over the whole job, and "of which unapproved scope" is what the contractor
 still absorbs for it. That has a limit: a credit isn't matched to a particular extra, so dropped work
@@ -97,8 +97,7 @@ These are proved of the library, for every contract and every sequence of calls.
   spent, and neither is negative. The parts of each entry's routing add up to its difference.
 - **Who bears a difference.** Each entry follows the table above, to the cent. So a saving repays
   only what was paid for its own cause, and savings that were set aside never pay for another cause.
-  No part of an overrun's routing is negative, and no part of a saving's is positive. See
-  [routing_rules.stet](src/gmp/routing_rules.stet).
+  Nobody gains by an overrun or loses by a saving. See [routing_rules.stet](src/gmp/routing_rules.stet).
 - **Netting.** Neither the contractor nor a fund is left paying for a cause while savings from it are
   set aside. For unapproved scope, and for each risk that no savings fund covers, they bear just the
   net overrun, and just the net saving is set aside, whatever the order of the entries. See
@@ -138,6 +137,6 @@ memory. Whether an entry's cause is the true one is up to whoever enters it.
 **Checked at run time:** the command's own arithmetic and indexes, and the `require` lines of the
 library's inner parts, such as `Position`, if a program calls those directly.
 
-A journal of 100,000 costs takes under a second and about 170 MB. Each approval or reclassification
+A journal of 100,000 costs takes under a second and about 180 MB. Each approval or reclassification
 replays everything after its entry, so 10,000 costs that are all approved at the very end take about
 7 seconds, and twice as many take four times as long.

@@ -11,20 +11,33 @@ None.
 5. The owner never pays more than the ceiling, and the two shares add up to the savings.
 6. After a cause is reclassified, the account is as if that cause had been entered from the start.
 7. An entry that's refused changes nothing.
-8. Savings that were set aside never pay for another cause.
+8. Savings that were set aside never pay for another cause, unless they're released into a fund. Work
+   dropped without approval can't be released.
 9. Each figure in the report is the library's, and the printed parts add up to their totals.
 10. Neither the contractor nor a fund is left paying for a cause while savings from that same cause
     are set aside.
 11. Entering unapproved scope, over or under budget, never changes a fund or the contractor's share of
     the savings.
+12. In a closed job, the contractor absorbs nothing for a risk while a fund that covers it has money
+    left, even after a reclassification.
+13. Entering a transfer or a release never changes the ceiling, what's absorbed, the savings or either
+    share.
+14. Closing repays exactly the amount forecast just before it, and never moves the ceiling or the fee.
 
 ## Other rules
 - The fee is rounded once, on the total, to the nearest cent, and a half goes up.
 - The contractor's share of the savings is rounded down, so the owner gets an odd cent.
 - An award counts as spent in full. There are no progress payments or retainage.
 - A budget line is awarded once, and an allowance is settled once. A settlement has no cause to change.
-- Budget lines, allowances, costs and credits share one set of names, in which case matters.
+- Budget lines, allowances, costs, credits, transfers, releases and the closeout share one set of
+  names, in which case matters. Funds have a set of their own.
 - An entry keeps its place when it's reclassified or approved. To withdraw an approval, reclassify it.
+- A transfer, a release or a closeout can't be approved or reclassified. It keeps its place in a
+  replay, and a transfer or a release asks again for its whole amount.
+- A transfer or a release is never refused because its source holds too little, or nothing.
+- The refusal to close names the contract's first unawarded budget line, or else its first unsettled
+  allowance.
+- A closed job refuses a new entry for being closed, whatever else the library would object to.
 - No event changes an entry's amount. To correct one, edit its line in the journal.
 - A subcontract's credits can't come to more than its price. Each has its own cause, which doesn't
   change when the award's does.
@@ -34,4 +47,5 @@ None.
 - An amount has no sign, at most two places, and commas only between thousands. It may begin with $.
 - A percentage is from 0% to 100%, with at most four places.
 - All of an account's amounts together may be at most 10^16 dollars, so that its totals fit in 64 bits.
-  A credit adds to that sum, as a cost does.
+  A credit adds to that sum, as a cost does. So does all that a transfer or a release asks for, however
+  little it moves. Closing adds nothing.

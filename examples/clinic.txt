@@ -22,9 +22,9 @@ slab-repour  rework               18,250.40   18,250.40  contractor 18,250.40
 generator    unapproved_scope     64,000.00   64,000.00  contractor 64,000.00
 no-canopy    approved_scope      -25,000.00  -25,000.00  ceiling -25,000.00
 
-Fund        Opening  Savings in      Drawn    Balance
-design    60,000.00        0.00  60,000.00       0.00
-general  120,000.00   25,000.00  67,000.00  78,000.00
+Fund        Opening  Savings in  Moved      Drawn    Balance
+design    60,000.00        0.00   0.00  60,000.00       0.00
+general  120,000.00   25,000.00   0.00  67,000.00  78,000.00
 
 Ceiling                                 3,606,200.00
   As signed                             3,494,400.00

@@ -72,6 +72,8 @@ fn event_line(event: Event, style: Style) -> Text {
     :cost(name, amount, why) => "cost {name} {spelled(amount, style)} {word_for(why)}"
     :credit(name, amount, why, line) =>
       "credit {name} {spelled(amount, style)} {word_for(why)} from {line}"
+    :transfer(name, amount, from, to) =>
+      "transfer {name} {spelled(amount, style)} from {from} to {to}"
     :approve(name) => "approve {name}"
     :reclassify(name, why) => "reclassify {name} {word_for(why)}"
   }

@@ -22,6 +22,7 @@ table Verb   | is_term: Bool | operands: Str {
   settle     | false         | "ALLOWANCE PRICE"
   cost       | false         | "NAME AMOUNT CAUSE"
   credit     | false         | "NAME AMOUNT CAUSE from BUDGET_LINE"
+  transfer   | false         | "NAME AMOUNT from FUND to FUND"
   approve    | false         | "NAME"
   reclassify | false         | "NAME CAUSE"
 }
@@ -106,6 +107,8 @@ fn Job.enter(edit self, line: [Str]) {
     ["credit", name, amount, cause, "from", subcontract] => {
       @account.add_credit(name, words.amount(amount), words.cause(cause), subcontract)
     }
+    ["transfer", name, amount, "from", giver, "to", receiver] =>
+      @account.transfer(name, words.amount(amount), giver, receiver)
     ["approve", name] => @revisions.push(@account.approve(name))
     ["reclassify", name, cause] => @revisions.push(@account.reclassify(name, words.cause(cause)))
     [verb, ..] if is_term(verb) => fail Malformed {

@@ -101,6 +101,17 @@ test "each refusal says what's wrong" {
   }
 }
 
+test "a transfer needs a name of its own and two different funds, and has no cause" {
+  expect complaint("transfer t 5 from spare to spare") == "8: spare can't transfer to itself"
+  expect complaint("transfer t 5 from {each("spare to h", "h to spare", "h to h")}")
+    == "8: there's no fund named h"
+  expect complaint("transfer steel 5 from general to spare") == "8: the name steel is already taken"
+  expect complaint("transfer t 5 to spare") == "8: expected: transfer NAME AMOUNT from FUND to FUND"
+  expect complaint(
+    "transfer t 5 from general to spare\n{each("approve t", "reclassify t weather")}"
+  ) == "9: t only moves money, so it has no cause to change"
+}
+
 test "a journal gives the job that the library's calls give" (draw: Draw, style: Style) {
   written = drawn_journals.write(draw, style)
   expect read(written.text) == written.job

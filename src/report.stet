@@ -51,9 +51,12 @@ fn entry_table(books: Ledger) -> Text {
     reason: Text = match change.reason {
       :settled_allowance => "allowance"
       :cause(cause) => cause_name(cause)
+      :transfer(_, _, _) => "transfer"
     }
 
-    borne_by = bearers(books.routing(at), books.position().funds)
+    var borne_by = bearers(books.routing(at), books.position().funds)
+    shortfall = books.shortfall(at)
+    if shortfall > 0 { borne_by.add(" ({dollars(shortfall)} short)") }
     rows.push([change.name, reason, dollars(change.spent), dollars(change.difference()), borne_by])
   }
 
@@ -73,10 +76,10 @@ fn bearers(routing: Routing, funds: [Fund]) -> Text {
 }
 
 fn fund_table(funds: [Fund]) -> Text {
-  var rows: List<List<Text>> = [["Fund", "Opening", "Savings in", "Drawn", "Balance"]]
+  var rows: List<List<Text>> = [["Fund", "Opening", "Savings in", "Moved", "Drawn", "Balance"]]
   for fund in funds {
-    drawn = fund.terms.amount + fund.deposited - fund.balance
-    rows.push(row(fund.terms.name, [fund.terms.amount, fund.deposited, drawn, fund.balance]))
+    figures = [fund.terms.amount, fund.deposited, fund.moved, fund.drawn(), fund.balance]
+    rows.push(row(fund.terms.name, figures))
   }
 
   figure_table(rows)

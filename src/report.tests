@@ -72,12 +72,18 @@ fn expected_revision(job: Job, revision: Revision) -> Section {
 fn expected_entries(job: Job) -> Section {
   var rows: Section = [["Entry", "Cause", "Spent", "Difference", "Borne by"]]
   for at, change in job.account.ledger.changes {
+    shortfall = job.account.ledger.shortfall(at)
+    note = if shortfall == 0 { "" } else { " ({figure(shortfall)} short)" }
     rows.push([
       change.name,
-      if change.reason is :cause(cause) { word_for(cause) } else { "allowance" },
+      match change.reason {
+        :cause(cause) => word_for(cause)
+        :settled_allowance => "allowance"
+        :transfer(_, _, _) => "transfer"
+      },
       figure(change.spent),
       figure(change.spent - change.budgeted),
-      borne_by(job, job.account.ledger.routing(at)),
+      borne_by(job, job.account.ledger.routing(at)) + note,
     ])
   }
 
@@ -85,11 +91,11 @@ fn expected_entries(job: Job) -> Section {
 }
 
 fn expected_funds(job: Job) -> Section {
-  var rows: Section = [["Fund", "Opening", "Savings in", "Drawn", "Balance"]]
+  var rows: Section = [["Fund", "Opening", "Savings in", "Moved", "Drawn", "Balance"]]
   for at, terms in job.account.contract.funds {
     fund = job.account.ledger.position().funds[at]
     drawn = Risk.all.sum(risk => fund.paid.get(risk))
-    rows.push(labeled(terms.name, [terms.amount, fund.deposited, drawn, fund.balance]))
+    rows.push(labeled(terms.name, [terms.amount, fund.deposited, fund.moved, drawn, fund.balance]))
   }
 
   rows
@@ -145,8 +151,9 @@ fn amount_in(cell: Str) -> Usd {
 
 // Adds up the parts of a cell such as "ceiling 1.00; contractor 2.00" whose bearer begins as given.
 fn total_in(cell: Str, bearer: Str = "") -> Usd {
-  if cell == "nobody" { return 0 }
-  parts = cell.split_text("; ").filter(part => part.starts_with(bearer))
+  (routing, _) = cell.cut_text(" (")
+  if routing == "nobody" { return 0 }
+  parts = routing.split_text("; ").filter(part => part.starts_with(bearer))
   parts.sum(part => amount_in(part.cut_last(' ').1 else ""))
 }
 
@@ -185,13 +192,15 @@ test "the printed parts add up to their totals" (draw: Draw) with scenarios {
     == stated(report, "of which dropped without approval")
 
   funds = rows_under(report, "Fund")
+  moves = entries.filter(row => row[1] == "transfer")
   for row in funds {
-    expect amount_in(row[1]) + amount_in(row[2]) - amount_in(row[3]) == amount_in(row[4])
-    expect entries.sum(entry => total_in(entry[4], "{row[0]} fund"))
-      == amount_in(row[1]) - amount_in(row[4])
+    [opening, savings_in, moved, drawn, balance] = row[1..].map(cell => amount_in(cell)) else never
+    expect opening + savings_in + moved - drawn == balance
+    expect entries.sum(entry => total_in(entry[4], "{row[0]} fund")) == opening - balance
+    expect moves.sum(entry => total_in(entry[4], "{row[0]} fund")) == -moved
   }
 
-  expect funds.sum(row => amount_in(row[4])) - entries.sum(row => total_in(row[4], "savings"))
+  expect funds.sum(row => amount_in(row[5])) - entries.sum(row => total_in(row[4], "savings"))
     == stated(report, "Savings, if the rest goes to budget")
 }
 
@@ -285,7 +294,7 @@ test "a saving is set aside if the savings fund excludes its risk" with scenario
   expect bearers_of(report, "gone") == "savings -900.00"
   expect bearers_of(report, "storm") == "general fund 100.00; contractor 50.00"
   expect bearers_of(report, "redo") == "savings 900.00; contractor 50.00"
-  expect rows_under(report, "Fund") == [["general", "100.00", "0.00", "100.00", "0.00"]]
+  expect rows_under(report, "Fund") == [["general", "100.00", "0.00", "0.00", "100.00", "0.00"]]
   expect (stated(report, absorbed_label), stated(report, price_label)) == (100, 1040)
 }
 
@@ -361,4 +370,36 @@ test "two credits cancel an award that ran over" with scenarios {
   expect bearers_of(report, "over") == "contractor -100.00"
   expect bearers_of(report, "cancel") == "ceiling -900.00"
   for label in ["Ceiling", absorbed_label, price_label] { expect stated(report, label) == 0 }
+}
+
+test "moved money pays later costs on its new fund's terms, and repays nobody" with scenarios {
+  report = worked([
+    "fund design 100 excludes weather",
+    "fund general 0",
+    "cost hail 70 weather",
+    "transfer t 150 from design to general",
+    "cost storm 30 weather",
+  ])
+
+  expect rows_under(report, "Entry") == [
+    ["hail", "weather", "70.00", "70.00", "contractor 70.00"],
+    ["t", "transfer", "0.00", "0.00", "design fund 100.00; general fund -100.00 (50.00 short)"],
+    ["storm", "weather", "30.00", "30.00", "general fund 30.00"],
+  ]
+
+  expect rows_under(report, "Fund") == [
+    ["design", "100.00", "0.00", "-100.00", "0.00", "0.00"],
+    ["general", "0.00", "0.00", "100.00", "30.00", "70.00"],
+  ]
+}
+
+test "after a transfer, a saving still repays the fund that paid" with scenarios {
+  report = worked([
+    "budget a 100\nbudget b 100\nfund one 50\nfund two 0",
+    "award a 130",
+    "transfer t 20 from one to two",
+    "award b 70",
+  ])
+
+  expect bearers_of(report, "b") == "one fund -30.00"
 }

@@ -122,10 +122,7 @@ pub fn Account.settle(edit self, name: Str, price: Amount) fails Refusal {
 
 // Enters a cost that the budget has no line for.
 pub fn Account.add_cost(edit self, name: Str, amount: Amount, cause: Cause) fails Refusal {
-  claim succeeds
-    == (not @contract.budget.has(name)
-      and not @contract.allowances.has(name)
-      and (old self).can_enter(name, amount))
+  claim succeeds == (old self).can_add(name, amount)
   claim if succeeds {
     @ledger.changes
       == old @ledger.changes + [Change { name, budgeted: 0, spent: amount, reason: :cause(cause) }]
@@ -150,9 +147,40 @@ pub fn Account.add_credit(edit self, name: Str, amount: Amount, cause: Cause, su
   @subcontracts[subcontract] = left - amount
 }
 
+// Moves an amount from one fund to another, or all that the first holds if that's less.
+pub fn Account.transfer(edit self, name: Str, amount: Amount, from: Str, to: Str) fails Refusal {
+  claim succeeds
+    == ((old self).can_add(name, amount) and @has_fund(from) and @has_fund(to) and from != to)
+  claim if succeeds {
+    @ledger.changes.last() is some(entry)
+      and @ledger.changes == old @ledger.changes + [entry]
+      and entry.name == name
+      and entry.reason is :transfer(asked, giver, receiver)
+      and asked == amount
+      and @contract.funds[giver].name == from
+      and @contract.funds[receiver].name == to
+  }
+
+  if @is_taken(name) { fail Refusal.name_taken(name) }
+  giver = @contract.find_fund(from)
+  receiver = @contract.find_fund(to)
+  if giver == receiver { fail Refusal.same_fund(from) }
+  proof totals_follow_the_changes(@ledger, @ledger.changes.size)
+  @ledger.post(Change.unpriced(name, :transfer(amount, giver, receiver)))
+}
+
+pub spec fn Account.has_fund(self, name: Str) -> Bool {
+  @contract.funds.any(fund => fund.name == name)
+}
+
 // No entry has this name, and all the amounts together would still be within the limit.
 pub spec fn Account.can_enter(self, name: Str, amount: Amount) -> Bool {
   @ledger.find(name) is none and @ledger.position().turnover + amount <= max_turnover
+}
+
+// The same, for an entry that can't have the name of a budget line or an allowance either.
+pub spec fn Account.can_add(self, name: Str, amount: Amount) -> Bool {
+  not @contract.budget.has(name) and not @contract.allowances.has(name) and @can_enter(name, amount)
 }
 
 fn Account.is_taken(self, name: Str) -> Bool {
@@ -198,8 +226,11 @@ pub fn Account.approve(edit self, name: Str) -> Revision fails Refusal {
 // Returns an entry's place in the ledger, and its cause.
 fn Account.find_cause(self, name: Str) -> (Size, Cause) {
   at = @ledger.find(name) else fail Refusal.no_such_entry(name)
-  :cause(cause) = @ledger.changes[at].reason else fail Refusal.allowance_has_no_cause(name)
-  (at, cause)
+  match @ledger.changes[at].reason {
+    :cause(cause) => (at, cause)
+    :settled_allowance => fail Refusal.allowance_has_no_cause(name)
+    :transfer(_, _, _) => fail Refusal.move_has_no_cause(name)
+  }
 }
 
 proof fn nothing_moves_before_the_replay(before: Ledger, after: Ledger, start: Size) {

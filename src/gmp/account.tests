@@ -143,3 +143,19 @@ test "the largest amounts that a caller can pass are refused" {
   expect job.add_credit("all", largest, :approved_scope, "steel") fails :credit_too_large(_)
   expect job.add_credit("cent", 0.01, :approved_scope, "steel") fails :too_much_money
 }
+
+test "all that a transfer asks for counts toward the limit, however little it moves" {
+  var terms = Contract(Rates { fee: 100, contractor_share: 100 })
+  terms.add_fund(FundTerms { name: "one", amount: 1 })
+  terms.add_fund(FundTerms { name: "two", amount: 0 })
+  var job = Account(terms)
+  expect job.transfer(
+    "t",
+    each(max_turnover, Usd.units(Int.max_value())),
+    "one",
+    "two",
+  ) fails :too_much_money
+  job.transfer("t", max_turnover - 1, "one", "two")
+  expect job.ledger.shortfall(0) == max_turnover - 2
+  expect job.add_cost("flag", 0.01, :approved_scope) fails :too_much_money
+}

@@ -1,4 +1,4 @@
-// The one form that every award, settlement, cost and credit takes before it's routed.
+// The one form that every entry takes before it's routed.
 import ./causes { Cause }
 import ./money { Amount, Usd, max_turnover }
 
@@ -9,7 +9,34 @@ pub data Change {
   reason: Reason,
 }
 
-pub type Reason = settled_allowance | cause(Cause)
+// A fund is given by its place in the contract. What's asked is kept, and not what moved, since a
+// replay may find more or less to move.
+pub type Reason = settled_allowance | cause(Cause) | transfer(asked: Amount, from: Size, to: Size)
+
+// A change that only moves money that the job already has.
+internal fn Change.unpriced(name: Str, reason: Reason) -> Change {
+  Change { name, budgeted: 0, spent: 0, reason }
+}
+
+// What a transfer asks to move, or 0.
+pub fn Change.asked(self) -> Amount {
+  match @reason {
+    :settled_allowance | :cause(_) => 0
+    :transfer(asked, _, _) => asked
+  }
+}
+
+// What a change adds toward the limit on amounts.
+pub spec fn Change.turnover(self) -> Usd { max(@spent, -@spent) + @asked() }
+
+// Whether a job with this many funds could have the change.
+pub fn Change.is_well_formed(self, fund_count: Size) -> Bool {
+  is_unpriced = @budgeted == 0 and @spent == 0
+  match @reason {
+    :settled_allowance | :cause(_) => true
+    :transfer(_, from, to) => is_unpriced and from < fund_count and to < fund_count and from != to
+  }
+}
 
 pub fn Change.difference(self) -> Usd {
   require @spent >= -max_turnover, @budgeted <= max_turnover

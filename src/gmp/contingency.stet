@@ -7,18 +7,29 @@ pub data FundTerms { name: Text, amount: Amount, excludes: List<Risk> = [] }
 pub type Fund {
   pub readonly terms: Frozen<FundTerms>,
   pub readonly deposited: Amount,
+  pub readonly moved: Usd,    // the net of transfers
   pub readonly paid: ByRisk,  // less what has been repaid
   pub readonly balance: Usd,
 }
   claim @balance >= 0
   claim every risk in @terms.excludes { @paid.get(risk) == 0 }
-  claim @balance == @terms.amount + @deposited - @paid.total()
-  claim @terms.amount + @deposited <= max_turnover
+  claim @balance == @terms.amount + @deposited + @moved - @paid.total()
+  claim @received() <= max_turnover
+
+// A bound on each of the fund's figures.
+pub spec fn Fund.received(self) -> Usd { @terms.amount + @deposited + max(@moved, 0) }
 
 internal fn Fund.new(terms: FundTerms) -> Fund {
   require terms.amount <= max_turnover
 
-  Fund { terms: Frozen.of(terms), deposited: 0, paid: ByRisk(), balance: terms.amount }
+  Fund { terms: Frozen.of(terms), deposited: 0, moved: 0, paid: ByRisk(), balance: terms.amount }
+}
+
+// What this fund has paid for all risks, less what has been repaid.
+pub fn Fund.drawn(self) -> Usd {
+  claim result == @paid.total()
+
+  @terms.amount + @deposited + @moved - @balance
 }
 
 // The most that this fund can pay for a risk.
@@ -29,14 +40,23 @@ pub fn Fund.available(self, risk: Risk) -> Usd {
 // Whatever this fund has gained or lost since `before` is booked to the one risk.
 pub spec fn Fund.differs_only_in(self, risk: Risk, before: Fund) -> Bool {
   @deposited == before.deposited
+    and @moved == before.moved
     and @paid.get(risk) - before.paid.get(risk) == before.balance - @balance
     and every other: Risk { other == risk or @paid.get(other) == before.paid.get(other) }
 }
 
 internal fn Fund.deposit(edit self, amount: Amount) {
-  require @terms.amount + @deposited + amount <= max_turnover
+  proved require @received() + amount <= max_turnover
 
   @deposited += amount
+  @balance += amount
+}
+
+// Moves money in, or out if the amount is negative.
+internal fn Fund.move(edit self, amount: Usd) {
+  proved require -@balance <= amount, @received() + max(amount, 0) <= max_turnover
+
+  @moved += amount
   @balance += amount
 }
 

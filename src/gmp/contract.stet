@@ -90,8 +90,11 @@ pub fn Contract.send_savings_to(edit self, name: Str) fails Refusal {
   claim identical(self, Contract { ..old self, savings_fund: @savings_fund })
 
   if @savings_fund is not none { fail Refusal.savings_fund_chosen }
-  at = @funds.find_where(fund => fund.name == name) else fail Refusal.no_such_fund(name)
-  @savings_fund = at
+  @savings_fund = @find_fund(name)
+}
+
+internal fn Contract.find_fund(self, name: Str) -> Size {
+  @funds.find_where(fund => fund.name == name) else fail Refusal.no_such_fund(name)
 }
 
 pub fn Contract.has_estimate(self, name: Str) -> Bool { @budget.has(name) or @allowances.has(name) }
@@ -116,7 +119,10 @@ internal spec fn Contract.opens_with(self, position: Position) -> Bool {
     and position.set_aside_risks == ByRisk()
     and @governs(position)
     and every at, fund in position.funds {
-      fund.balance == @funds[at].amount and fund.deposited == 0 and fund.paid == ByRisk()
+      fund.balance == @funds[at].amount
+        and fund.deposited == 0
+        and fund.moved == 0
+        and fund.paid == ByRisk()
     }
 }
 

@@ -21,6 +21,7 @@ pub type Event =
   | settle(Text, Amount)
   | cost(Text, Amount, Cause)
   | credit(Text, Amount, Cause, Text)
+  | transfer(Text, Amount, Text, Text)
   | approve(Text)
   | reclassify(Text, Cause)
 
@@ -31,7 +32,7 @@ pub data Draw {
   funds: [DrawnFund; 4],
   funds_left_out: Int where 0 <= it <= 4,
   savings_fund: Slot?,
-  steps: [Step; 24],
+  steps: [Step; 28],
 }
 
 // Amounts are small multiples of one unit, so that they often tie. With the largest unit, most jobs
@@ -57,13 +58,16 @@ type Step =
   | settle(Slot, Units)
   | cost(Units, FewCauses)
   | credit(u8, Units, FewCauses)
+  | transfer(Units, Slot, Slot)
   | approve(u8)
   | reclassify(u8, FewCauses)
   | misnamed(Verb, u8, u8, Units)
 
-type Verb = award | settle | cost | credit | approve | reclassify
+type Verb = award | settle | cost | credit | transfer | approve | reclassify
 
 fn Draw.amount(self, units: Int) -> Amount { Usd.units(units * @unit.cents) }
+
+fn Draw.fund(self, slot: Slot) -> Text { "pot{slot % max(4 - @funds_left_out, 1)}" }
 
 fn Draw.risk(self, few: FewRisks) -> Risk {
   match few {
@@ -109,6 +113,7 @@ pub fn Draw.events(self) -> List<Event> {
       :cost(units, why) => :cost("cost{at}", @amount(units), @cause(why))
       :credit(pick, units, why) =>
         :credit("credit{at}", @amount(units / 2), @cause(why), one_of(awards, pick))
+      :transfer(units, from, to) => :transfer("move{at}", @amount(units), @fund(from), @fund(to))
       :approve(pick) => :approve(one_of(scope, pick))
       :reclassify(pick, why) => :reclassify(one_of(entries, pick), @cause(why))
       :misnamed(verb, pick, other, units) => {
@@ -130,12 +135,13 @@ fn one_of(names: [Text], pick: u8) -> Text {
   if names.is_empty() { "line0" } else { names[Int(pick) % names.size] }
 }
 
-fn any_event(verb: Verb, name: Text, amount: Amount, subcontract: Text) -> Event {
+fn any_event(verb: Verb, name: Text, amount: Amount, other: Text) -> Event {
   match verb {
     :award => :award(name, amount, none)
     :settle => :settle(name, amount)
     :cost => :cost(name, amount, :unapproved_scope)
-    :credit => :credit(name, amount, :approved_scope, subcontract)
+    :credit => :credit(name, amount, :approved_scope, other)
+    :transfer => :transfer(name, amount, "pot1", other)
     :approve => :approve(name)
     :reclassify => :reclassify(name, :unapproved_scope)
   }
@@ -144,7 +150,7 @@ fn any_event(verb: Verb, name: Text, amount: Amount, subcontract: Text) -> Event
 pub fn Event.name(self) -> Text {
   match self {
     :award(name, _, _) | :settle(name, _) | :cost(name, _, _) | :credit(name, _, _, _) => name
-    :approve(name) | :reclassify(name, _) => name
+    :transfer(name, _, _, _) | :approve(name) | :reclassify(name, _) => name
   }
 }
 
@@ -152,7 +158,7 @@ pub fn Event.name(self) -> Text {
 pub fn Event.cause(self) -> Cause? {
   match self {
     :award(_, _, cause) => cause else :risk(:buyout)
-    :settle(_, _) => none
+    :settle(_, _) | :transfer(_, _, _, _) => none
     :cost(_, _, cause) | :credit(_, _, cause, _) | :reclassify(_, cause) => cause
     :approve(_) => :approved_scope
   }
@@ -174,6 +180,7 @@ pub fn enter(edit job: Account, event: Event) -> Revision? {
     :settle(name, price) => job.settle(name, price)
     :cost(name, amount, cause) => job.add_cost(name, amount, cause)
     :credit(name, amount, cause, subcontract) => job.add_credit(name, amount, cause, subcontract)
+    :transfer(name, amount, from, to) => job.transfer(name, amount, from, to)
     :approve(name) => return job.approve(name)
     :reclassify(name, cause) => return job.reclassify(name, cause)
   }

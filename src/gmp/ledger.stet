@@ -1,7 +1,7 @@
 // The changes in the order that they were entered, and the replay that follows a new cause.
 import ./causes { Cause }
 import ./changes { Change }
-import ./money { max_turnover }
+import ./money { Usd, max_turnover }
 import ./refusals { Refusal }
 import ./routing { Position, Routing }
 
@@ -52,8 +52,22 @@ pub fn Ledger.routing(self, at: Size) -> Routing {
   Routing.between(@positions[at], @positions[at + 1])
 }
 
+// How much less than it asked a transfer moved. It's 0 for any other entry.
+pub fn Ledger.shortfall(self, at: Size) -> Usd {
+  require at < @changes.size
+  claim never panics
+  claim result == match @changes[at].reason {
+    :transfer(asked, from, _) => max(asked - @positions[at].funds[from].balance, 0)
+    else => 0
+  }
+
+  :transfer(asked, _, to) = @changes[at].reason else return 0
+  asked + @routing(at).funds[to]
+}
+
 internal fn Ledger.post(edit self, change: Change) {
   require change.budgeted <= @position().unbought
+  proved require change.is_well_formed(@position().funds.size)
   proved require @find(change.name) is none
   claim succeeds
     == ((old self).position().has_room_for(change)
@@ -75,6 +89,7 @@ internal fn Ledger.post(edit self, change: Change) {
 // Gives a change a new cause, and routes it and every later change again.
 internal fn Ledger.reclassify(edit self, at: Size, cause: Cause) {
   require at < @changes.size
+  proved require @changes[at].reason is :cause(_)
   claim if fails { identical(self, old self) }
   claim every name: Text { @find(name) == (old self).find(name) }
   claim if succeeds { @changes == (old self).with_cause(at, cause) }
@@ -103,8 +118,8 @@ pub spec fn Ledger.with_cause(self, at: Size, cause: Cause) -> [Change] {
 
 // Returns `start`, and then the position after each change.
 fn replay(take start: Position, changes: [Change]) -> List<Position> {
-  proved require start.turnover + changes.sum(change => max(change.spent, -change.spent))
-    <= max_turnover
+  proved require start.turnover + changes.sum(change => change.turnover()) <= max_turnover
+  proved require every change in changes { change.is_well_formed(start.funds.size) }
   proved require changes.sum(change => change.budgeted) <= start.unbought
   claim if succeeds {
     result.size == changes.size + 1 and result[0] == old start and every at, change in changes {
@@ -114,8 +129,7 @@ fn replay(take start: Position, changes: [Change]) -> List<Position> {
 
   var positions: List<Position> = [start]
   for at, change in changes {
-    invariant positions[at].turnover + changes[at..].sum(later => max(later.spent, -later.spent))
-      <= max_turnover
+    invariant positions[at].turnover + changes[at..].sum(later => later.turnover()) <= max_turnover
     invariant changes[at..].sum(later => later.budgeted) <= positions[at].unbought
 
     positions.push(step(positions[at], change))
@@ -150,8 +164,8 @@ pub proof fn totals_follow_the_changes(ledger: Ledger, count: Size) {
   spec changes = ledger.changes[..count]
   claim now.spent == opening.spent + changes.sum(change => change.spent)
   claim now.unbought == opening.unbought - changes.sum(change => change.budgeted)
-  claim now.turnover == opening.turnover + changes.sum(change => max(change.spent, -change.spent))
-  claim now.original == opening.original
+  claim now.turnover == opening.turnover + changes.sum(change => change.turnover())
+  claim now.original == opening.original and now.funds.size == opening.funds.size
   claim now.scope_changes + now.allowance_changes
     == opening.scope_changes
       + opening.allowance_changes

@@ -11,12 +11,29 @@ import ./statement { Statement }
 
 const max_cents = 1_000_000_000_000_000_000
 
-data Entry { name: Text, budgeted: Int = 0, spent: Int, cause: Cause?, subcontract: Text? = none }
+data Entry {
+  name: Text,
+  budgeted: Int = 0,
+  spent: Int = 0,
+  cause: Cause? = none,
+  subcontract: Text? = none,
+  move: Move? = none,
+}
+
+data Move { asked: Int, from: Payer, to: Payer }
 type Payer = ceiling | fund(Text) | set_aside | contractor
-data Payment { name: Text, cause: Cause?, payer: Payer, cents: Int, is_surplus: Bool }
+data Payment { name: Text, cause: Cause?, payer: Payer, cents: Int, kind: Kind }
+
+// A draw is negative if it's being repaid. A surplus repays nobody.
+type Kind = draw | surplus | move
 
 fn paid_by(payments: [Payment], payer: Payer) -> Int {
   payments.sum(payment => if payment.payer == payer { payment.cents } else { 0 })
+}
+
+fn balance_of(terms: Terms, payments: [Payment], payer: Payer) -> Int {
+  opening = terms.funds.sum(fund => if payer == :fund(fund.name) { fund.amount.units } else { 0 })
+  opening - paid_by(payments, payer)
 }
 
 // Who is asked to bear a difference, in turn, and the most that each can take of it.
@@ -38,7 +55,7 @@ fn queue_for(
 
   var queue = List<(Payer, Int?)>()
   if is_saving {
-    alike = own.filter(payment => not payment.is_surplus)
+    alike = own.filter(payment => payment.kind is :draw)
     queue.push((:contractor, paid_by(alike, :contractor)))
     for fund in reverse terms.funds {
       queue.push((:fund(fund.name), paid_by(alike, :fund(fund.name))))
@@ -55,7 +72,7 @@ fn queue_for(
     queue.push((:set_aside, saved))
     for fund in terms.funds {
       if fund.excludes.has(risk) { continue }
-      queue.push((:fund(fund.name), fund.amount.units - paid_by(earlier, :fund(fund.name))))
+      queue.push((:fund(fund.name), balance_of(terms, earlier, :fund(fund.name))))
     }
 
     queue.push((:contractor, none))
@@ -68,12 +85,19 @@ fn queue_for(
 fn payments_for(terms: Terms, entries: [Entry]) -> List<Payment> {
   var payments = List<Payment>()
   for at, entry in entries {
+    Entry { name, cause, .. } = entry
+    if entry.move is some(move) {
+      cents = min(move.asked, balance_of(terms, payments, move.from))
+      payments.push(Payment { name, cause, payer: move.from, cents, kind: :move })
+      payments.push(Payment { name, cause, payer: move.to, cents: -cents, kind: :move })
+    }
+
     var rest = entry.spent - entry.budgeted
     for (payer, limit) in queue_for(terms, payments, entry.cause, rest < 0) {
       cents = rest.sign() * min(rest.abs(), limit else rest.abs())
       if cents == 0 { continue }
-      is_surplus = cents < 0 and limit is none  // It repays nobody.
-      payments.push(Payment { name: entry.name, cause: entry.cause, payer, cents, is_surplus })
+      kind: Kind = if cents < 0 and limit is none { :surplus } else { :draw }
+      payments.push(Payment { name, cause, payer, cents, kind })
       rest -= cents
     }
 
@@ -95,6 +119,11 @@ fn Model.routing(self, name: Str) -> Routing {
     set_aside: Usd.units(paid_by(own, :set_aside)),
     contractor: Usd.units(paid_by(own, :contractor)),
   }
+}
+
+fn Model.shortfall(self, entry: Entry) -> Int {
+  move = entry.move else return 0
+  move.asked - paid_by(@payments.filter(payment => payment.name == entry.name), move.from)
 }
 
 fn Model.estimates(self) -> Int {
@@ -143,6 +172,11 @@ fn Model.require_new(self, name: Str) {
   }
 }
 
+fn Model.fund(self, name: Str) -> Payer {
+  if not @terms.funds.any(fund => fund.name == name) { fail Refusal.no_such_fund(name) }
+  :fund(name)
+}
+
 fn Model.entries_after(self, event: Event) -> List<Entry> {
   name = event.name()
   cause = event.cause()
@@ -178,8 +212,15 @@ fn Model.entries_after(self, event: Event) -> List<Entry> {
       if amount > left { fail Refusal.credit_too_large(left) }
       entries.push(Entry { name, spent: -amount.units, cause, subcontract })
     }
+    :transfer(_, amount, from, to) => {
+      @require_new(name)
+      move = Move { asked: amount.units, from: @fund(from), to: @fund(to) }
+      if from == to { fail Refusal.same_fund(from) }
+      entries.push(Entry { name, move })
+    }
     :approve(_) | :reclassify(_, _) => {
       at = @find(name) else fail Refusal.no_such_entry(name)
+      if entries[at].move is not none { fail Refusal.move_has_no_cause(name) }
       old_cause = entries[at].cause else fail Refusal.allowance_has_no_cause(name)
       if event is :approve(_) and old_cause is not :unapproved_scope {
         fail Refusal.not_awaiting_approval(name)
@@ -194,7 +235,8 @@ fn Model.entries_after(self, event: Event) -> List<Entry> {
 
 fn Model.after(self, event: Event) -> Model {
   entries = @entries_after(event)
-  if @original() + entries.sum(entry => entry.spent.abs()) > max_cents {
+  if @original() + entries.sum(entry => entry.spent.abs() + (entry.move?.asked else 0))
+      > max_cents {
     fail Refusal.too_much_money
   }
 
@@ -239,13 +281,20 @@ test "an account agrees with the model after every event" (draw: Draw) {
       == outcome_of(() => model.enter(event))
     expect job.statement() == model.statement()
     expect job.ledger.changes.map(change => change.name) == model.entries.map(entry => entry.name)
-    for at, entry in model.entries { expect job.ledger.routing(at) == model.routing(entry.name) }
+    for at, entry in model.entries {
+      expect job.ledger.routing(at) == model.routing(entry.name)
+      expect job.ledger.shortfall(at).units == model.shortfall(entry)
+    }
 
-    surpluses = model.payments.filter(payment => payment.is_surplus)
+    draws = model.payments.filter(payment => payment.kind is :draw)
+    surpluses = model.payments.filter(payment => payment.kind is :surplus)
+    moves = model.payments.filter(payment => payment.kind is :move)
     for at, fund in job.ledger.position().funds {
       FundTerms { name, amount, .. } = model.terms.funds[at]
       expect fund.balance.units == amount.units - paid_by(model.payments, :fund(name))
       expect fund.deposited.units == -paid_by(surpluses, :fund(name))
+      expect fund.moved.units == -paid_by(moves, :fund(name))
+      expect fund.drawn().units == paid_by(draws, :fund(name))
     }
   }
 }

@@ -11,8 +11,10 @@ pub type Refusal =
   | already_settled(Text)
   | no_such_subcontract(Text)
   | credit_too_large(left: Usd)
+  | same_fund(Text)
   | no_such_entry(Text)
   | allowance_has_no_cause(Text)
+  | move_has_no_cause(Text)
   | not_awaiting_approval(Text)
   | over_refund(Text)
   | too_much_money
@@ -29,8 +31,10 @@ pub Refusal is Shown {
       :already_settled(name) => "{name} has already been settled"
       :no_such_subcontract(name) => "no subcontract has been awarded for {name}"
       :credit_too_large(left) => "only {left.text().with_commas()} is left of that subcontract"
+      :same_fund(name) => "{name} can't transfer to itself"
       :no_such_entry(name) => "no award, cost or credit named {name} has been entered"
       :allowance_has_no_cause(name) => "{name} is an allowance, so it has no cause to change"
+      :move_has_no_cause(name) => "{name} only moves money, so it has no cause to change"
       :not_awaiting_approval(name) => "{name} isn't an unapproved scope change"
       :over_refund(name) => "{name} would give the owner back more than the owner had paid"
       :too_much_money => "the amounts add up to more than {max_turnover.text().with_commas()}"

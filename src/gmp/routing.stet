@@ -47,7 +47,7 @@ pub type Position {
       + max(@allowance_changes, -@allowance_changes)
       + @absorbed
       + @set_aside
-      + @funds.sum(fund => fund.terms.amount + fund.deposited)
+      + @funds.sum(fund => fund.received())
     <= @turnover
 
 // Who bore one change's difference. A part is negative for whoever gained by it.
@@ -68,14 +68,16 @@ internal fn Position.opening(
 }
 
 pub fn Position.has_room_for(self, change: Change) -> Bool {
-  claim result == (@turnover + max(change.spent, -change.spent) <= max_turnover)
+  claim result == (@turnover + change.turnover() <= max_turnover)
 
-  @turnover - max_turnover <= change.spent <= max_turnover - @turnover
+  room = max_turnover - @turnover - change.asked()
+  -room <= change.spent <= room
 }
 
-// Whether the change is within the limit, and replaces only estimates that are still unbought.
+// Whether the change is well formed and within the limit, and replaces only estimates that are
+// still unbought.
 pub fn Position.can_take(self, change: Change) -> Bool {
-  @has_room_for(change) and change.budgeted <= @unbought
+  change.is_well_formed(@funds.size) and @has_room_for(change) and change.budgeted <= @unbought
 }
 
 pub fn Position.cost_ceiling(self) -> Usd { @original + @scope_changes + @allowance_changes }
@@ -83,7 +85,7 @@ pub fn Position.cost_ceiling(self) -> Usd { @original + @scope_changes + @allowa
 pub fn Position.after(self, change: Change) -> Position {
   require @can_take(change)
   claim never panics
-  claim result.turnover == @turnover + max(change.spent, -change.spent)
+  claim result.turnover == @turnover + change.turnover()
   claim result.spent == @spent + change.spent
   claim result.unbought == @unbought - change.budgeted
   claim result.original == @original and result.savings_fund == @savings_fund
@@ -98,25 +100,28 @@ pub fn Position.after(self, change: Change) -> Position {
       - @dropped
       + if change.reason is :cause(:unapproved_scope) { change.spent - change.budgeted } else { 0 }
 
-  // A fund's balance only ever falls for an overrun whose cause is a risk that it covers.
+  // A fund's balance only ever falls for an overrun whose cause is a risk that it covers, or
+  // for a transfer from it.
   claim result.funds.size == @funds.size
   claim every at, fund in @funds { result.funds[at].terms == fund.terms }
   claim every at, fund in @funds {
     if result.funds[at].balance < fund.balance {
-      change.spent > change.budgeted
-        and change.reason is :cause(:risk(risk))
-        and not fund.terms.excludes.has(risk)
+      match change.reason {
+        :cause(:risk(risk)) => change.spent > change.budgeted and not fund.terms.excludes.has(risk)
+        :transfer(_, from, _) => from == at
+        else => false
+      }
     }
   }
 
   // The contractor never absorbs what the owner or a fund should have paid.
   claim if result.absorbed > @absorbed {
     match change.reason {
-      :settled_allowance | :cause(:approved_scope) => false
       :cause(:unapproved_scope) => true
       :cause(:risk(risk)) => every fund in result.funds {
         fund.terms.excludes.has(risk) or fund.balance == 0
       }
+      else => false
     }
   }
 
@@ -168,11 +173,16 @@ fn Position.post(edit self, change: Change) {
         @set_aside_risks.add(risk, saving)
       }
     }
+    :transfer(asked, from, to) => {
+      moved = min(asked, @funds[from].balance)
+      @funds[from].move(-moved)
+      @funds[to].move(moved)
+    }
   }
 
   @unbought -= change.budgeted
   @spent += change.spent
-  @turnover += change.spent.abs()
+  @turnover += change.spent.abs() + change.asked()
   @absorbed += absorbed
   @reimbursed += change.spent - absorbed
 }

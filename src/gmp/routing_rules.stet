@@ -2,6 +2,8 @@
 // entry in a Ledger, whose claims say that each position comes from the one before by `after`.
 import ./causes { Risk }
 import ./changes { Change }
+import ./contingency { Fund }
+import ./money { Usd }
 import ./routing { Position, Routing }
 
 pub proof fn the_owner_alone_bears_approved_scope_and_allowances(before: Position, change: Change) {
@@ -126,6 +128,29 @@ pub proof fn the_rest_of_a_saving_goes_where_the_contract_says(
   }
 }
 
+// The fund has gained this much since `before`, and has neither paid nor been repaid.
+pub spec fn has_moved(fund: Fund, before: Fund, amount: Usd) -> Bool {
+  fund.balance == before.balance + amount
+    and fund.moved == before.moved + amount
+    and fund.deposited == before.deposited
+    and fund.paid == before.paid
+}
+
+pub proof fn a_transfer_moves_what_it_can(before: Position, change: Change) {
+  require before.can_take(change)
+
+  spec after = before.after(change)
+  claim if change.reason is :transfer(asked, from, to) {
+    moved = min(asked, before.funds[from].balance)
+    after.set_aside_risks == before.set_aside_risks
+      and after.absorbed_risks == before.absorbed_risks
+      and every at, fund in after.funds {
+        gain = if at == to { moved } else if at == from { -moved } else { 0 }
+        has_moved(fund, before.funds[at], gain)
+      }
+  }
+}
+
 // So a saving repays nothing that was paid for another risk, and an overrun uses nothing it saved.
 pub proof fn a_change_is_booked_to_its_own_risk(before: Position, change: Change, other: Risk) {
   require before.can_take(change)
@@ -172,7 +197,7 @@ pub proof fn savings_that_were_set_aside_never_pay_for_another_cause(
 
   spec after = before.after(change)
   spec own = match change.reason {
-    :settled_allowance | :cause(:approved_scope) => 0
+    :settled_allowance | :cause(:approved_scope) | :transfer(_, _, _) => 0
     :cause(:unapproved_scope) => before.dropped
     :cause(:risk(risk)) => before.set_aside_risks.get(risk)
   }
@@ -197,6 +222,7 @@ pub proof fn the_owner_never_pays_for_a_risk_that_every_fund_excludes(
 
 pub proof fn nobody_gains_by_an_overrun_or_loses_by_a_saving(before: Position, change: Change) {
   require before.can_take(change)
+  require change.reason is :settled_allowance | :cause(_)
 
   spec after = before.after(change)
   spec parts = Routing.between(before, after)

@@ -32,6 +32,7 @@ they happened. A name is one word. A word that begins with `#` starts a comment.
 | `cost generator 64,000.50 unapproved_scope` | A later cost |
 | `credit no-canopy 25,000 approved_scope from steel` | An amount taken off an awarded subcontract |
 | `transfer top-up 20,000 from design to general` | Moves money between two different funds |
+| `release spare 30,000 from buyout to general` | Moves savings that are set aside from a risk into a fund |
 | `approve generator` | The owner approves a scope change |
 | `reclassify steel design_gap` | A new cause for an award, a cost or a credit |
 
@@ -54,7 +55,7 @@ Funds pay in the order that they're listed, so list narrow funds first. Otherwis
 run out while a narrower one is still full.
 
 A saving never repays another risk. What's left after it repays its own reaches another risk's later
-costs only through the savings fund. So a job can end with both absorbed costs and shared savings.
+costs only through the savings fund or a release. So a job can end with both absorbed costs and shared savings.
 
 Unapproved scope is netted over the whole job, and "of which unapproved scope" is what the contractor
 still absorbs for it. That has a limit: a credit isn't matched to a particular extra, so dropped work
@@ -76,9 +77,12 @@ second takes the budget line off the ceiling:
 
 ## Moving contingency
 
-A transfer moves its amount, or all that its source holds at that point if that's less. Then its row
-in the entry table ends as in "(50.00 short)". A new cause for an earlier entry may create or remove
-a shortfall. Its routing is positive for whoever gives, and negative for whoever receives.
+A transfer or a release moves its amount, or all that its source holds at that point if that's less.
+Then its row in the entry table ends as in "(50.00 short)". A new cause for an earlier entry may create
+or remove a shortfall. Its routing is positive for whoever gives, and negative for whoever receives.
+
+A release may go to a fund that excludes its risk. What's released no longer offsets that risk's later
+overruns. Work dropped without approval can't be released.
 
 Moved money takes the terms of the fund that it joins, and pays later costs as usual. It repays
 nobody, and a later saving still repays the fund that paid. In the funds table, "Moved" is the net of
@@ -91,9 +95,9 @@ scope that you like. Then write `import builders/gmp`. [gmp.stet](gmp.stet) list
 and the code is in src/gmp/. It does no input or output.
 
 Draw up a `Contract`, open an `Account` on it, and call `award`, `settle`, `add_cost`, `add_credit`,
-`transfer`, `approve`, `reclassify` and `statement`. A call that's turned down fails with a `Refusal`.
-The account's `ledger` gives each entry's `routing` and `shortfall`, and its `position()` has the
-funds, each with `moved` and `drawn()`.
+`transfer`, `release`, `approve`, `reclassify` and `statement`. A call that's turned down
+fails with a `Refusal`. The account's `ledger` gives each entry's `routing` and `shortfall`, and its
+`position()` has the funds, each with `moved` and `drawn()`.
 [examples/library.stet](examples/library.stet) is a short program to start from, once its import has
 your scope.
 
@@ -137,7 +141,7 @@ memory. Whether an entry's cause is the true one is up to whoever enters it.
 
 - Which credits, approvals and new causes are accepted, what's left of a subcontract after its
   credits, and which `Refusal` a call gets. A slow model checks these for an account, along with every
-  statement, routing and revision. It draws jobs of 28 events, with up to four funds, rates to four
+  statement, routing and revision. It draws jobs of 32 events, with up to four funds, rates to four
   places and amounts up to the limit. Examples check a contract's refusals.
 - The journal. On the same drawn jobs, it has to give the account that the library's calls give, or
   name the line that the library refuses. Drawn cases check line endings and bytes that aren't UTF-8,

@@ -74,6 +74,8 @@ fn event_line(event: Event, style: Style) -> Text {
       "credit {name} {spelled(amount, style)} {word_for(why)} from {line}"
     :transfer(name, amount, from, to) =>
       "transfer {name} {spelled(amount, style)} from {from} to {to}"
+    :release(name, amount, from, to) =>
+      "release {name} {spelled(amount, style)} from {from.name} to {to}"
     :approve(name) => "approve {name}"
     :reclassify(name, why) => "reclassify {name} {word_for(why)}"
   }

@@ -23,6 +23,7 @@ table Verb   | is_term: Bool | operands: Str {
   cost       | false         | "NAME AMOUNT CAUSE"
   credit     | false         | "NAME AMOUNT CAUSE from BUDGET_LINE"
   transfer   | false         | "NAME AMOUNT from FUND to FUND"
+  release    | false         | "NAME AMOUNT from RISK to FUND"
   approve    | false         | "NAME"
   reclassify | false         | "NAME CAUSE"
 }
@@ -109,6 +110,8 @@ fn Job.enter(edit self, line: [Str]) {
     }
     ["transfer", name, amount, "from", giver, "to", receiver] =>
       @account.transfer(name, words.amount(amount), giver, receiver)
+    ["release", name, amount, "from", risk, "to", receiver] =>
+      @account.release(name, words.amount(amount), words.risk(risk), receiver)
     ["approve", name] => @revisions.push(@account.approve(name))
     ["reclassify", name, cause] => @revisions.push(@account.reclassify(name, words.cause(cause)))
     [verb, ..] if is_term(verb) => fail Malformed {

@@ -112,6 +112,16 @@ test "a transfer needs a name of its own and two different funds, and has no cau
   ) == "9: t only moves money, so it has no cause to change"
 }
 
+test "a release needs a name of its own, a risk and a fund, and has no cause" {
+  expect complaint("release r 5 from unapproved_scope to spare")
+    .starts_with("8: unapproved_scope isn't one of buyout, ")
+  expect complaint("release r 5 from weather to h") == "8: there's no fund named h"
+  expect complaint("release stone 5 from weather to spare") == "8: the name stone is already taken"
+  expect complaint("release r 5 to spare") == "8: expected: release NAME AMOUNT from RISK to FUND"
+  expect complaint("release r 5 from weather to spare\nreclassify r weather")
+    == "9: r only moves money, so it has no cause to change"
+}
+
 test "a journal gives the job that the library's calls give" (draw: Draw, style: Style) {
   written = drawn_journals.write(draw, style)
   expect read(written.text) == written.job

@@ -52,6 +52,7 @@ fn entry_table(books: Ledger) -> Text {
       :settled_allowance => "allowance"
       :cause(cause) => cause_name(cause)
       :transfer(_, _, _) => "transfer"
+      :release(_, _, _) => "release"
     }
 
     var borne_by = bearers(books.routing(at), books.position().funds)

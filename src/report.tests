@@ -80,6 +80,7 @@ fn expected_entries(job: Job) -> Section {
         :cause(cause) => word_for(cause)
         :settled_allowance => "allowance"
         :transfer(_, _, _) => "transfer"
+        :release(_, _, _) => "release"
       },
       figure(change.spent),
       figure(change.spent - change.budgeted),
@@ -192,7 +193,7 @@ test "the printed parts add up to their totals" (draw: Draw) with scenarios {
     == stated(report, "of which dropped without approval")
 
   funds = rows_under(report, "Fund")
-  moves = entries.filter(row => row[1] == "transfer")
+  moves = entries.filter(row => row[1] == "transfer" or row[1] == "release")
   for row in funds {
     [opening, savings_in, moved, drawn, balance] = row[1..].map(cell => amount_in(cell)) else never
     expect opening + savings_in + moved - drawn == balance
@@ -402,4 +403,33 @@ test "after a transfer, a saving still repays the fund that paid" with scenarios
   ])
 
   expect bearers_of(report, "b") == "one fund -30.00"
+}
+
+test "released savings pay for another cause, and no longer for their own" with scenarios {
+  report = worked([
+    "budget a 1,000\nbudget b 1,000\nfund general 0 excludes buyout",
+    "award a 700",
+    "release r 250 from buyout to general",
+    "cost storm 100 weather",
+    "award b 1,080",
+  ])
+
+  expect rows_under(report, "Entry")[1..] == [
+    ["r", "release", "0.00", "0.00", "general fund -250.00; savings 250.00"],
+    ["storm", "weather", "100.00", "100.00", "general fund 100.00"],
+    ["b", "buyout", "1,080.00", "80.00", "savings 50.00; contractor 30.00"],
+  ]
+}
+
+test "a release finds nothing once its savings turn out to be dropped work" with scenarios {
+  report = worked([
+    "budget a 100\nfund g 0",
+    "award a 60",
+    "release r 40 from buyout to g",
+    "reclassify a unapproved_scope",
+  ])
+
+  expect report[0][7..] == [["  r", "was", "g fund -40.00; savings 40.00"], ["    now", "nobody"]]
+  expect bearers_of(report, "r") == "nobody (40.00 short)"
+  expect stated(report, "of which dropped without approval") == 40
 }

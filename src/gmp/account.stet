@@ -1,7 +1,7 @@
 // A job's account, where its events are entered. A call that fails with a Refusal changes nothing.
 must not panic
 
-import ./causes { Cause }
+import ./causes { Cause, Risk }
 import ./changes { Change }
 import ./contract { Contract }
 import ./ledger { Ledger, totals_follow_the_changes }
@@ -169,6 +169,26 @@ pub fn Account.transfer(edit self, name: Str, amount: Amount, from: Str, to: Str
   @ledger.post(Change.unpriced(name, :transfer(amount, giver, receiver)))
 }
 
+// Moves savings that are set aside from a risk into a fund, or all of them if that's less. The fund
+// may be one that excludes the risk.
+pub fn Account.release(edit self, name: Str, amount: Amount, from: Risk, to: Str) fails Refusal {
+  claim succeeds == ((old self).can_add(name, amount) and @has_fund(to))
+  claim if succeeds {
+    @ledger.changes.last() is some(entry)
+      and @ledger.changes == old @ledger.changes + [entry]
+      and entry.name == name
+      and entry.reason is :release(asked, risk, receiver)
+      and asked == amount
+      and risk == from
+      and @contract.funds[receiver].name == to
+  }
+
+  if @is_taken(name) { fail Refusal.name_taken(name) }
+  receiver = @contract.find_fund(to)
+  proof totals_follow_the_changes(@ledger, @ledger.changes.size)
+  @ledger.post(Change.unpriced(name, :release(amount, from, receiver)))
+}
+
 pub spec fn Account.has_fund(self, name: Str) -> Bool {
   @contract.funds.any(fund => fund.name == name)
 }
@@ -229,7 +249,7 @@ fn Account.find_cause(self, name: Str) -> (Size, Cause) {
   match @ledger.changes[at].reason {
     :cause(cause) => (at, cause)
     :settled_allowance => fail Refusal.allowance_has_no_cause(name)
-    :transfer(_, _, _) => fail Refusal.move_has_no_cause(name)
+    :transfer(_, _, _) | :release(_, _, _) => fail Refusal.move_has_no_cause(name)
   }
 }
 

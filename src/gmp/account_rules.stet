@@ -2,7 +2,7 @@
 import ./account { Account }
 import ./causes { Risk }
 import ./changes { Change, Reason }
-import ./routing_rules { a_risk_is_borne_until_it_is_repaid, borne_for }
+import ./routing_rules { a_risk_is_borne_until_it_is_repaid, borne_for, released_by }
 
 pub proof fn the_funds_stay_as_the_contract_gives_them(job: Account, count: Size) {
   require count <= job.ledger.changes.size
@@ -58,15 +58,25 @@ pub proof fn a_risk_is_borne_for_what_it_cost(job: Account, count: Size, risk: R
   }
 }
 
+// All that has been released from a risk's savings, in cents.
+pub spec fn released(job: Account, count: Size, risk: Risk) -> Int {
+  require count <= job.ledger.changes.size
+
+  if count == 0 { return 0 }
+  at = count - 1
+  released(job, at, risk) + released_by(job.ledger.positions[at], job.ledger.changes[at], risk)
+}
+
 // Unless a fund receives a risk's savings, the contractor and the funds together bear just its net
-// overrun, and just its net saving is set aside. So the order of the entries can't change either.
+// overrun, and just its net saving is set aside. What's released counts as spent on the risk. So
+// without a release from it, the order of the entries can't change either.
 pub proof fn a_risk_is_netted_over_the_job(job: Account, count: Size, risk: Risk) {
   require count <= job.ledger.changes.size
   require if job.contract.savings_fund is some(at) { job.contract.funds[at].excludes.has(risk) }
 
   spec now = job.ledger.positions[count]
   spec changes = job.ledger.changes[..count]
-  spec net = differences(changes, :cause(:risk(risk)))
+  spec net = differences(changes, :cause(:risk(risk))) + released(job, count, risk)
   claim borne_for(now, risk) == max(net, 0)
   claim now.set_aside_risks.get(risk).units == max(-net, 0)
 

@@ -1,5 +1,5 @@
 // The one form that every entry takes before it's routed.
-import ./causes { Cause }
+import ./causes { Cause, Risk }
 import ./money { Amount, Usd, max_turnover }
 
 pub data Change {
@@ -11,18 +11,22 @@ pub data Change {
 
 // A fund is given by its place in the contract. What's asked is kept, and not what moved, since a
 // replay may find more or less to move.
-pub type Reason = settled_allowance | cause(Cause) | transfer(asked: Amount, from: Size, to: Size)
+pub type Reason =
+  | settled_allowance
+  | cause(Cause)
+  | transfer(asked: Amount, from: Size, to: Size)
+  | release(asked: Amount, from: Risk, to: Size)
 
 // A change that only moves money that the job already has.
 internal fn Change.unpriced(name: Str, reason: Reason) -> Change {
   Change { name, budgeted: 0, spent: 0, reason }
 }
 
-// What a transfer asks to move, or 0.
+// What a transfer or a release asks to move, or 0.
 pub fn Change.asked(self) -> Amount {
   match @reason {
     :settled_allowance | :cause(_) => 0
-    :transfer(asked, _, _) => asked
+    :transfer(asked, _, _) | :release(asked, _, _) => asked
   }
 }
 
@@ -35,6 +39,7 @@ pub fn Change.is_well_formed(self, fund_count: Size) -> Bool {
   match @reason {
     :settled_allowance | :cause(_) => true
     :transfer(_, from, to) => is_unpriced and from < fund_count and to < fund_count and from != to
+    :release(_, _, to) => is_unpriced and to < fund_count
   }
 }
 

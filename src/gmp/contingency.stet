@@ -7,7 +7,7 @@ pub data FundTerms { name: Text, amount: Amount, excludes: List<Risk> = [] }
 pub type Fund {
   pub readonly terms: Frozen<FundTerms>,
   pub readonly deposited: Amount,
-  pub readonly moved: Usd,    // the net of transfers
+  pub readonly moved: Usd,    // the net of transfers and releases
   pub readonly paid: ByRisk,  // less what has been repaid
   pub readonly balance: Usd,
 }

@@ -22,6 +22,7 @@ pub type Event =
   | cost(Text, Amount, Cause)
   | credit(Text, Amount, Cause, Text)
   | transfer(Text, Amount, Text, Text)
+  | release(Text, Amount, Risk, Text)
   | approve(Text)
   | reclassify(Text, Cause)
 
@@ -32,7 +33,7 @@ pub data Draw {
   funds: [DrawnFund; 4],
   funds_left_out: Int where 0 <= it <= 4,
   savings_fund: Slot?,
-  steps: [Step; 28],
+  steps: [Step; 32],
 }
 
 // Amounts are small multiples of one unit, so that they often tie. With the largest unit, most jobs
@@ -59,11 +60,12 @@ type Step =
   | cost(Units, FewCauses)
   | credit(u8, Units, FewCauses)
   | transfer(Units, Slot, Slot)
+  | release(Units, FewRisks, Slot)
   | approve(u8)
   | reclassify(u8, FewCauses)
   | misnamed(Verb, u8, u8, Units)
 
-type Verb = award | settle | cost | credit | transfer | approve | reclassify
+type Verb = award | settle | cost | credit | transfer | release | approve | reclassify
 
 fn Draw.amount(self, units: Int) -> Amount { Usd.units(units * @unit.cents) }
 
@@ -114,6 +116,7 @@ pub fn Draw.events(self) -> List<Event> {
       :credit(pick, units, why) =>
         :credit("credit{at}", @amount(units / 2), @cause(why), one_of(awards, pick))
       :transfer(units, from, to) => :transfer("move{at}", @amount(units), @fund(from), @fund(to))
+      :release(units, from, to) => :release("move{at}", @amount(units / 2), @risk(from), @fund(to))
       :approve(pick) => :approve(one_of(scope, pick))
       :reclassify(pick, why) => :reclassify(one_of(entries, pick), @cause(why))
       :misnamed(verb, pick, other, units) => {
@@ -142,6 +145,7 @@ fn any_event(verb: Verb, name: Text, amount: Amount, other: Text) -> Event {
     :cost => :cost(name, amount, :unapproved_scope)
     :credit => :credit(name, amount, :approved_scope, other)
     :transfer => :transfer(name, amount, "pot1", other)
+    :release => :release(name, amount, :buyout, other)
     :approve => :approve(name)
     :reclassify => :reclassify(name, :unapproved_scope)
   }
@@ -150,7 +154,8 @@ fn any_event(verb: Verb, name: Text, amount: Amount, other: Text) -> Event {
 pub fn Event.name(self) -> Text {
   match self {
     :award(name, _, _) | :settle(name, _) | :cost(name, _, _) | :credit(name, _, _, _) => name
-    :transfer(name, _, _, _) | :approve(name) | :reclassify(name, _) => name
+    :transfer(name, _, _, _) | :release(name, _, _, _) => name
+    :approve(name) | :reclassify(name, _) => name
   }
 }
 
@@ -158,7 +163,7 @@ pub fn Event.name(self) -> Text {
 pub fn Event.cause(self) -> Cause? {
   match self {
     :award(_, _, cause) => cause else :risk(:buyout)
-    :settle(_, _) | :transfer(_, _, _, _) => none
+    :settle(_, _) | :transfer(_, _, _, _) | :release(_, _, _, _) => none
     :cost(_, _, cause) | :credit(_, _, cause, _) | :reclassify(_, cause) => cause
     :approve(_) => :approved_scope
   }
@@ -181,6 +186,7 @@ pub fn enter(edit job: Account, event: Event) -> Revision? {
     :cost(name, amount, cause) => job.add_cost(name, amount, cause)
     :credit(name, amount, cause, subcontract) => job.add_credit(name, amount, cause, subcontract)
     :transfer(name, amount, from, to) => job.transfer(name, amount, from, to)
+    :release(name, amount, from, to) => job.release(name, amount, from, to)
     :approve(name) => return job.approve(name)
     :reclassify(name, cause) => return job.reclassify(name, cause)
   }

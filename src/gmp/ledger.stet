@@ -52,17 +52,20 @@ pub fn Ledger.routing(self, at: Size) -> Routing {
   Routing.between(@positions[at], @positions[at + 1])
 }
 
-// How much less than it asked a transfer moved. It's 0 for any other entry.
+// How much less than it asked a transfer or a release moved. It's 0 for any other entry.
 pub fn Ledger.shortfall(self, at: Size) -> Usd {
   require at < @changes.size
   claim never panics
   claim result == match @changes[at].reason {
     :transfer(asked, from, _) => max(asked - @positions[at].funds[from].balance, 0)
+    :release(asked, risk, _) => max(asked - @positions[at].set_aside_risks.get(risk), 0)
     else => 0
   }
 
-  :transfer(asked, _, to) = @changes[at].reason else return 0
-  asked + @routing(at).funds[to]
+  match @changes[at].reason {
+    :transfer(asked, _, to) | :release(asked, _, to) => asked + @routing(at).funds[to]
+    else => 0
+  }
 }
 
 internal fn Ledger.post(edit self, change: Change) {

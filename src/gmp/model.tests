@@ -20,7 +20,7 @@ data Entry {
   move: Move? = none,
 }
 
-data Move { asked: Int, from: Payer, to: Payer }
+data Move { asked: Int, from: Payer, to: Payer, saved_by: Cause? = none }
 type Payer = ceiling | fund(Text) | set_aside | contractor
 data Payment { name: Text, cause: Cause?, payer: Payer, cents: Int, kind: Kind }
 
@@ -87,8 +87,9 @@ fn payments_for(terms: Terms, entries: [Entry]) -> List<Payment> {
   for at, entry in entries {
     Entry { name, cause, .. } = entry
     if entry.move is some(move) {
-      cents = min(move.asked, balance_of(terms, payments, move.from))
-      payments.push(Payment { name, cause, payer: move.from, cents, kind: :move })
+      source = payments.filter(payment => move.saved_by is none or payment.cause == move.saved_by)
+      cents = min(move.asked, balance_of(terms, source, move.from))
+      payments.push(Payment { name, cause: move.saved_by, payer: move.from, cents, kind: :move })
       payments.push(Payment { name, cause, payer: move.to, cents: -cents, kind: :move })
     }
 
@@ -216,6 +217,11 @@ fn Model.entries_after(self, event: Event) -> List<Entry> {
       @require_new(name)
       move = Move { asked: amount.units, from: @fund(from), to: @fund(to) }
       if from == to { fail Refusal.same_fund(from) }
+      entries.push(Entry { name, move })
+    }
+    :release(_, amount, risk, to) => {
+      @require_new(name)
+      move = Move { asked: amount.units, from: :set_aside, to: @fund(to), saved_by: :risk(risk) }
       entries.push(Entry { name, move })
     }
     :approve(_) | :reclassify(_, _) => {

@@ -15,7 +15,7 @@ pub type Position {
   pub readonly absorbed: Usd = 0,  // by the contractor
   pub readonly unapproved: Amount = 0,  // the part of `absorbed` that's unapproved scope
   pub readonly absorbed_risks: ByRisk = ByRisk(),  // the rest of it
-  pub readonly set_aside: Amount = 0,  // savings that only their own cause can use
+  pub readonly set_aside: Amount = 0,  // savings that only their own cause or a release can use
   pub readonly dropped: Amount = 0,  // the part of `set_aside` that's unapproved scope
   pub readonly set_aside_risks: ByRisk = ByRisk(),  // the rest of it
   pub readonly funds: List<Fund>,
@@ -176,6 +176,12 @@ fn Position.post(edit self, change: Change) {
     :transfer(asked, from, to) => {
       moved = min(asked, @funds[from].balance)
       @funds[from].move(-moved)
+      @funds[to].move(moved)
+    }
+    :release(asked, risk, to) => {
+      moved = min(asked, @set_aside_risks.get(risk))
+      @set_aside -= moved
+      @set_aside_risks.add(risk, -moved)
       @funds[to].move(moved)
     }
   }

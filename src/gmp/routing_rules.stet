@@ -151,6 +151,30 @@ pub proof fn a_transfer_moves_what_it_can(before: Position, change: Change) {
   }
 }
 
+pub proof fn a_release_moves_what_it_can(before: Position, change: Change) {
+  require before.can_take(change)
+
+  spec after = before.after(change)
+  claim if change.reason is :release(asked, risk, to) {
+    moved = min(asked, before.set_aside_risks.get(risk))
+    after.set_aside == before.set_aside - moved
+      and after.set_aside_risks.get(risk) == before.set_aside_risks.get(risk) - moved
+      and after.absorbed_risks == before.absorbed_risks
+      and every at, fund in after.funds {
+        has_moved(fund, before.funds[at], if at == to { moved } else { 0 })
+      }
+  }
+}
+
+// What a change releases from a risk's savings, in cents.
+pub spec fn released_by(before: Position, change: Change, risk: Risk) -> Int {
+  if change.reason is :release(asked, from, _) and from == risk {
+    min(asked, before.set_aside_risks.get(risk)).units
+  } else {
+    0
+  }
+}
+
 // So a saving repays nothing that was paid for another risk, and an overrun uses nothing it saved.
 pub proof fn a_change_is_booked_to_its_own_risk(before: Position, change: Change, other: Risk) {
   require before.can_take(change)
@@ -158,7 +182,8 @@ pub proof fn a_change_is_booked_to_its_own_risk(before: Position, change: Change
 
   spec after = before.after(change)
   claim after.absorbed_risks.get(other) == before.absorbed_risks.get(other)
-    and after.set_aside_risks.get(other) == before.set_aside_risks.get(other)
+    and after.set_aside_risks.get(other).units
+      == before.set_aside_risks.get(other).units - released_by(before, change, other)
     and every at, fund in after.funds { fund.paid.get(other) == before.funds[at].paid.get(other) }
 }
 
@@ -174,7 +199,7 @@ pub proof fn a_risk_is_borne_until_it_is_repaid(before: Position, change: Change
   spec difference = if change.reason == :cause(:risk(risk)) {
     (change.spent - change.budgeted).units
   } else {
-    0
+    released_by(before, change, risk)
   }
 
   spec net = borne_for(before, risk) - before.set_aside_risks.get(risk).units + difference
@@ -200,9 +225,12 @@ pub proof fn savings_that_were_set_aside_never_pay_for_another_cause(
     :settled_allowance | :cause(:approved_scope) | :transfer(_, _, _) => 0
     :cause(:unapproved_scope) => before.dropped
     :cause(:risk(risk)) => before.set_aside_risks.get(risk)
+    :release(asked, risk, _) => min(asked, before.set_aside_risks.get(risk))
   }
 
+  // A release is the one exception, and it can't reach work that was dropped without approval.
   claim after.set_aside >= before.set_aside - own
+  claim if change.reason is not :cause(:unapproved_scope) { after.dropped == before.dropped }
 }
 
 // At most, the owner gives back what that risk had saved.

@@ -127,7 +127,7 @@ pub proof fn unapproved_scope_leaves_the_contractors_share(
 
 pub proof fn moving_money_leaves_the_statement(position: Position, change: Change, rates: Rates) {
   require position.cost_ceiling() >= 0, position.can_take(change)
-  require change.reason is :transfer(_, _, _)
+  require change.reason is :transfer(_, _, _) | :release(_, _, _)
   claim if Statement(position, rates) returns before {
     if position.after(change) returns next and Statement(next, rates) returns after {
       after == before

@@ -33,6 +33,7 @@ they happened. A name is one word. A word that begins with `#` starts a comment.
 | `credit no-canopy 25,000 approved_scope from steel` | An amount taken off an awarded subcontract |
 | `transfer top-up 20,000 from design to general` | Moves money between two different funds |
 | `release spare 30,000 from buyout to general` | Moves savings that are set aside from a risk into a fund |
+| `close final` | The final reconciliation |
 | `approve generator` | The owner approves a scope change |
 | `reclassify steel design_gap` | A new cause for an award, a cost or a credit |
 
@@ -85,8 +86,19 @@ A release may go to a fund that excludes its risk. What's released no longer off
 overruns. Work dropped without approval can't be released.
 
 Moved money takes the terms of the fund that it joins, and pays later costs as usual. It repays
-nobody, and a later saving still repays the fund that paid. In the funds table, "Moved" is the net of
+nobody until closeout, and a later saving still repays the fund that paid. In the funds table, "Moved" is the net of
 these entries, and "Drawn" leaves them out.
+
+## Closing the job
+
+At `close`, the funds repay what the contractor still absorbs for each risk, taking the risks in the
+order given above. For each, the funds that cover it pay in their listed order, as far as their
+balances go. The owner pays for those draws, and "Drawn" includes them. Unapproved scope isn't repaid,
+and what's set aside isn't touched, so release any savings that should pay before you close. What's
+left is split as before, and the statement calls it "Final savings".
+
+Closing is refused while a budget line is unawarded or an allowance is unsettled. After it, every
+event is refused except `approve` and `reclassify`, which replay the closeout too.
 
 ## The library
 
@@ -95,9 +107,9 @@ scope that you like. Then write `import builders/gmp`. [gmp.stet](gmp.stet) list
 and the code is in src/gmp/. It does no input or output.
 
 Draw up a `Contract`, open an `Account` on it, and call `award`, `settle`, `add_cost`, `add_credit`,
-`transfer`, `release`, `approve`, `reclassify` and `statement`. A call that's turned down
-fails with a `Refusal`. The account's `ledger` gives each entry's `routing` and `shortfall`, and its
-`position()` has the funds, each with `moved` and `drawn()`.
+`transfer`, `release`, `close`, `approve`, `reclassify` and `statement`. A call that's turned down
+fails with a `Refusal`. The account's `ledger` gives each entry's `routing` and `shortfall`, and whether
+the job `is_closed`. Its `position()` has the funds, each with `moved` and `drawn()`.
 [examples/library.stet](examples/library.stet) is a short program to start from, once its import has
 your scope.
 

@@ -76,6 +76,7 @@ fn event_line(event: Event, style: Style) -> Text {
       "transfer {name} {spelled(amount, style)} from {from} to {to}"
     :release(name, amount, from, to) =>
       "release {name} {spelled(amount, style)} from {from.name} to {to}"
+    :close(name) => "close {name}"
     :approve(name) => "approve {name}"
     :reclassify(name, why) => "reclassify {name} {word_for(why)}"
   }

@@ -24,6 +24,7 @@ table Verb   | is_term: Bool | operands: Str {
   credit     | false         | "NAME AMOUNT CAUSE from BUDGET_LINE"
   transfer   | false         | "NAME AMOUNT from FUND to FUND"
   release    | false         | "NAME AMOUNT from RISK to FUND"
+  close      | false         | "NAME"
   approve    | false         | "NAME"
   reclassify | false         | "NAME CAUSE"
 }
@@ -112,6 +113,7 @@ fn Job.enter(edit self, line: [Str]) {
       @account.transfer(name, words.amount(amount), giver, receiver)
     ["release", name, amount, "from", risk, "to", receiver] =>
       @account.release(name, words.amount(amount), words.risk(risk), receiver)
+    ["close", name] => @account.close(name)
     ["approve", name] => @revisions.push(@account.approve(name))
     ["reclassify", name, cause] => @revisions.push(@account.reclassify(name, words.cause(cause)))
     [verb, ..] if is_term(verb) => fail Malformed {

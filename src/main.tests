@@ -47,6 +47,49 @@ test "a journal with a mistake gives no report" with scenarios {
   })
 }
 
+fn expect_refusal(lines: Str, message: Str) {
+  text = signed + lines
+  expect run_command("", input: text)
+    == CommandResult { exit_code: 1, stderr: "gmp: line {text.lines().size}: {message}\n" }
+}
+
+test "an open job refuses an early close, and a move that makes no sense" with scenarios {
+  terms = "allowance stone 50\nbudget a 100\nfund f 10\nfund g 0\n"
+  with_tool(() => {
+    expect_refusal(terms + "close final", "the job can't close until a has been awarded")
+    expect_refusal(terms + "transfer t 5 from f to f", "f can't transfer to itself")
+    expect_refusal(terms + "transfer t 5 from f to h", "there's no fund named h")
+    expect_refusal(terms + "transfer a 5 from f to g", "the name a is already taken")
+    expect_refusal(
+      terms + "release r 5 from unapproved_scope to g",
+      "unapproved_scope isn't one of buyout, design_gap, site_condition, weather, escalation, "
+        + "sub_default, rework, negligence",
+    )
+    expect_refusal(
+      terms + "award a 100\nclose final",
+      "the job can't close until stone has been settled",
+    )
+
+    run = run_command("", input: signed + terms + "release r 5 from weather to g")
+    expect run.stdout.lines()[1] == "r      release   0.00        0.00  nobody (5.00 short)"
+  })
+}
+
+test "a closed job refuses every new entry, and a cause for a move" with scenarios {
+  job = "fund f 10\nfund g 0\ntransfer t 5 from f to g\nclose final\n"
+  with_tool(() => {
+    for line in ["cost late 1 weather", "transfer u 1 from g to f", "close again"] {
+      expect_refusal(
+        job + line,
+        "the job is closed, so its entries can only be approved or reclassified",
+      )
+    }
+
+    expect_refusal(job + "reclassify t weather", "t only moves money, so it has no cause to change")
+    expect_refusal(job + "approve final", "final only moves money, so it has no cause to change")
+  })
+}
+
 type StrayByte = u8 where it >= 0x80
 
 test "a byte that isn't UTF-8 is reported with its line, wherever it is" (

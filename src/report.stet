@@ -15,7 +15,7 @@ pub fn render(job: Job) -> Text {
   var sections = job.revisions.map(revision => revision_section(revision, funds))
   if books.changes.size > 0 { sections.push(entry_table(books)) }
   if funds.size > 0 { sections.push(fund_table(funds)) }
-  sections.push(statement_table(job.account.statement()))
+  sections.push(statement_table(job.account.statement(), books.is_closed()))
   sections.join("\n")
 }
 
@@ -53,6 +53,7 @@ fn entry_table(books: Ledger) -> Text {
       :cause(cause) => cause_name(cause)
       :transfer(_, _, _) => "transfer"
       :release(_, _, _) => "release"
+      :closeout => "closeout"
     }
 
     var borne_by = bearers(books.routing(at), books.position().funds)
@@ -86,7 +87,9 @@ fn fund_table(funds: [Fund]) -> Text {
   figure_table(rows)
 }
 
-fn statement_table(totals: Statement) -> Text {
+fn statement_table(totals: Statement, is_closed: Bool) -> Text {
+  savings = if is_closed { "Final savings" } else { "Savings, if the rest goes to budget" }
+  price = if is_closed { "Owner's final price" } else { "Owner's final price, on the same basis" }
   figure_table([
     row("Ceiling", [totals.ceiling]),
     row("  As signed", [totals.original_ceiling]),
@@ -99,12 +102,12 @@ fn statement_table(totals: Statement) -> Text {
     row("  Absorbed by the contractor", [totals.absorbed]),
     row("    of which unapproved scope", [totals.unapproved]),
     [],
-    row("Savings, if the rest goes to budget", [totals.savings]),
+    row(savings, [totals.savings]),
     row("  Owner's share", [totals.owner_savings]),
     row("    of which dropped without approval", [totals.dropped]),
     row("  Contractor's share", [totals.contractor_savings]),
     [],
-    row("Owner's final price, on the same basis", [totals.owner_total]),
+    row(price, [totals.owner_total]),
     row("  Costs so far", [totals.reimbursed]),
     row("  Still to award or settle", [totals.unbought]),
     row("  Fee", [totals.fee]),

@@ -81,6 +81,7 @@ fn expected_entries(job: Job) -> Section {
         :settled_allowance => "allowance"
         :transfer(_, _, _) => "transfer"
         :release(_, _, _) => "release"
+        :closeout => "closeout"
       },
       figure(change.spent),
       figure(change.spent - change.budgeted),
@@ -102,7 +103,17 @@ fn expected_funds(job: Job) -> Section {
   rows
 }
 
-fn expected_statement(totals: Statement) -> List<Section> {
+const savings_label = "Savings, if the rest goes to budget"
+const price_label = "Owner's final price, on the same basis"
+const final_savings_label = "Final savings"
+const final_price_label = "Owner's final price"
+
+fn labels_for(is_closed: Bool) -> (Str, Str) {
+  if is_closed { (final_savings_label, final_price_label) } else { (savings_label, price_label) }
+}
+
+fn expected_statement(totals: Statement, is_closed: Bool) -> List<Section> {
+  (savings, price) = labels_for(is_closed)
   [
     [
       labeled("Ceiling", [totals.ceiling]),
@@ -118,13 +129,13 @@ fn expected_statement(totals: Statement) -> List<Section> {
       labeled("    of which unapproved scope", [totals.unapproved]),
     ],
     [
-      labeled("Savings, if the rest goes to budget", [totals.savings]),
+      labeled(savings, [totals.savings]),
       labeled("  Owner's share", [totals.owner_savings]),
       labeled("    of which dropped without approval", [totals.dropped]),
       labeled("  Contractor's share", [totals.contractor_savings]),
     ],
     [
-      labeled("Owner's final price, on the same basis", [totals.owner_total]),
+      labeled(price, [totals.owner_total]),
       labeled("  Costs so far", [totals.reimbursed]),
       labeled("  Still to award or settle", [totals.unbought]),
       labeled("  Fee", [totals.fee]),
@@ -142,7 +153,8 @@ test "each printed figure is the library's, under its own label" (draw: Draw, st
     if section.size > 1 { expected.push(section) }
   }
 
-  expect printed_for(written.text) == expected + expected_statement(job.account.statement())
+  expect printed_for(written.text)
+    == expected + expected_statement(job.account.statement(), job.account.ledger.is_closed())
 }
 
 // From here on, only the printed text is looked at, as by a reader with a calculator.
@@ -175,10 +187,10 @@ test "the printed parts add up to their totals" (draw: Draw) with scenarios {
     expect parts.sum(row => amount_in(row[1])) == amount_in(section[0][1])
   }
 
-  expect stated(report, "Owner's final price, on the same basis") + stated(report, "Owner's share")
-    == stated(report, "Ceiling")
-
   entries = rows_under(report, "Entry")
+  (savings, price) = labels_for(entries.any(row => row[1] == "closeout"))
+  expect stated(report, price) + stated(report, "Owner's share") == stated(report, "Ceiling")
+
   for row in entries { expect total_in(row[4]) == amount_in(row[3]) }
   expect entries.sum(row => amount_in(row[2])) == stated(report, "Spent")
   expect entries.sum(row => total_in(row[4], "contractor"))
@@ -202,7 +214,7 @@ test "the printed parts add up to their totals" (draw: Draw) with scenarios {
   }
 
   expect funds.sum(row => amount_in(row[5])) - entries.sum(row => total_in(row[4], "savings"))
-    == stated(report, "Savings, if the rest goes to budget")
+    == stated(report, savings)
 }
 
 test "the entries that a revision lists account for all of its change" (draw: Draw) with scenarios {
@@ -238,8 +250,6 @@ fn bearers_of(report: [Section], name: Str) -> Text {
 
 const absorbed_label = "Absorbed by the contractor"
 const unapproved_label = "of which unapproved scope"
-const savings_label = "Savings, if the rest goes to budget"
-const price_label = "Owner's final price, on the same basis"
 
 test "a defaulted subcontract's credit offsets its replacement, in either order" with scenarios {
   credit = "credit gone 900 sub_default from steel"
@@ -432,4 +442,122 @@ test "a release finds nothing once its savings turn out to be dropped work" with
   expect report[0][7..] == [["  r", "was", "g fund -40.00; savings 40.00"], ["    now", "nobody"]]
   expect bearers_of(report, "r") == "nobody (40.00 short)"
   expect stated(report, "of which dropped without approval") == 40
+}
+
+test "closing uses a saving that came after the storm" with scenarios {
+  job = "budget a 1,000\nfund general 50\nsavings to general\ncost storm 150 weather\naward a 900"
+  open = worked([job])
+  expect (stated(open, absorbed_label), stated(open, savings_label)) == (100, 100)
+  expect stated(open, price_label) == 1017
+
+  closed = worked([job, "close final"])
+  expect rows_under(closed, "Entry")[2]
+    == ["final", "closeout", "0.00", "0.00", "general fund 100.00; contractor -100.00"]
+  expect rows_under(closed, "Fund") == [["general", "50.00", "100.00", "0.00", "150.00", "0.00"]]
+  expect (stated(closed, absorbed_label), stated(closed, final_savings_label)) == (0, 0)
+  expect (stated(closed, "Ceiling"), stated(closed, final_price_label)) == (1092, 1092)
+}
+
+test "at closeout, a fund still pays nothing for a risk that it excludes" with scenarios {
+  report = worked([
+    "fund design 100 excludes weather\nfund general 20",
+    "transfer t 60 from design to general",
+    "cost storm 90 weather",
+    "close final",
+  ])
+
+  expect bearers_of(report, "t") == "design fund 60.00; general fund -60.00"
+  expect bearers_of(report, "storm") == "general fund 80.00; contractor 10.00"
+  expect bearers_of(report, "final") == "nobody"
+  expect rows_under(report, "Fund") == [
+    ["design", "100.00", "0.00", "-60.00", "0.00", "40.00"],
+    ["general", "20.00", "0.00", "60.00", "80.00", "0.00"],
+  ]
+
+  expect (stated(report, absorbed_label), stated(report, final_savings_label)) == (10, 40)
+  expect stated(report, final_price_label) == 94.80
+}
+
+test "released savings repay an earlier cost at closeout" with scenarios {
+  report = worked([
+    "budget a 1,000\nbudget b 1,000\nfund general 0 excludes buyout",
+    "award a 700",
+    "cost storm 100 weather",
+    "release r 250 from buyout to general",
+    "award b 1,080",
+    "close final",
+  ])
+
+  expect bearers_of(report, "r") == "general fund -250.00; savings 250.00"
+  expect bearers_of(report, "b") == "savings 50.00; contractor 30.00"
+  expect bearers_of(report, "final") == "general fund 100.00; contractor -100.00"
+  expect rows_under(report, "Fund") == [["general", "0.00", "0.00", "250.00", "100.00", "150.00"]]
+  expect (stated(report, "Owner's share"), stated(report, "Contractor's share")) == (112.50, 37.50)
+  expect (stated(report, absorbed_label), stated(report, final_price_label)) == (30, 1967.50)
+}
+
+test "a new cause replays a transfer and the closeout" with scenarios {
+  report = worked([
+    "fund design 100 excludes weather\nfund general 0",
+    "cost x 70 weather",
+    "transfer t 80 from design to general",
+    "close final",
+    "reclassify x design_gap",
+  ])
+
+  expect report[0][7..] == [
+    ["  x", "was", "contractor 70.00"],
+    ["    now", "design fund 70.00"],
+    ["  t", "was", "design fund 80.00; general fund -80.00"],
+    ["    now", "design fund 30.00; general fund -30.00"],
+    ["  final", "was", "general fund 70.00; contractor -70.00"],
+    ["    now", "nobody"],
+  ]
+
+  expect bearers_of(report, "t") == "design fund 30.00; general fund -30.00 (50.00 short)"
+  expect stated(report, final_price_label) == 81.50
+}
+
+test "closing takes the risks in their own order, and not in the entries'" with scenarios {
+  report = worked([
+    "budget a 1,000\nfund one 0 excludes rework\nfund two 0 excludes weather",
+    "award a 800",
+    "cost redo 10 rework",
+    "cost storm 60 weather",
+    "cost clash 70 design_gap",
+    "release r1 100 from buyout to one",
+    "release r2 150 from buyout to two",
+    "close final",
+  ])
+
+  expect bearers_of(report, "r2") == "two fund -100.00; savings 100.00 (50.00 short)"
+  expect bearers_of(report, "final") == "one fund 100.00; two fund 10.00; contractor -110.00"
+  expect (stated(report, absorbed_label), stated(report, final_savings_label)) == (30, 90)
+  expect stated(report, final_price_label) == 972.50
+}
+
+test "closing doesn't repay unapproved scope, which can still be approved" with scenarios {
+  job = """
+    budget canopy 900
+    fund general 100
+    award canopy 600 unapproved_scope
+    cost sign 500 unapproved_scope
+    close final
+    """
+
+  report = worked([job])
+  expect bearers_of(report, "final") == "nobody"
+  expect (stated(report, absorbed_label), stated(report, unapproved_label)) == (200, 200)
+  expect stated(report, final_price_label) == 965
+
+  approved = worked([job, "approve sign"])
+  expect approved[0][7..]
+    == [["  sign", "was", "savings 300.00; contractor 200.00"], ["    now", "ceiling 500.00"]]
+  expect (stated(approved, "Ceiling"), stated(approved, absorbed_label)) == (1560, 0)
+  expect stated(approved, final_price_label) == 1185
+  expect rows_under(approved, final_savings_label) == [
+    ["  Owner's share", "375.00"],
+    ["    of which dropped without approval", "300.00"],
+    ["  Contractor's share", "25.00"],
+  ]
 }

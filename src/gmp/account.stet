@@ -25,6 +25,7 @@ pub type Account {
     @unsettled.has(name) == (@ledger.find(name) is none)
   }
   claim @ledger.position().unbought == @unawarded.values().sum() + @unsettled.values().sum()
+  claim if @ledger.is_closed() { @unawarded.is_empty() and @unsettled.is_empty() }
   claim every pub method { identical(@contract, old @contract) }
   claim every pub method {
     if fails { identical(self, old self) }
@@ -90,6 +91,7 @@ pub fn Account.award(edit self, name: Str, price: Amount, cause: Cause = :risk(:
         + [Change { name, budgeted: @contract.budget[name], spent: price, reason: :cause(cause) }]
   }
 
+  @check_open()
   if not @contract.budget.has(name) { fail Refusal.no_such_budget_line(name) }
   budgeted = @unawarded.get(name) else fail Refusal.already_awarded(name)
   prove budgeted <= @unawarded.values().sum() and @unsettled.values().sum() >= 0
@@ -113,6 +115,7 @@ pub fn Account.settle(edit self, name: Str, price: Amount) fails Refusal {
       ]
   }
 
+  @check_open()
   if not @contract.allowances.has(name) { fail Refusal.no_such_allowance(name) }
   budgeted = @unsettled.get(name) else fail Refusal.already_settled(name)
   prove budgeted <= @unsettled.values().sum() and @unawarded.values().sum() >= 0
@@ -128,6 +131,7 @@ pub fn Account.add_cost(edit self, name: Str, amount: Amount, cause: Cause) fail
       == old @ledger.changes + [Change { name, budgeted: 0, spent: amount, reason: :cause(cause) }]
   }
 
+  @check_open()
   if @is_taken(name) { fail Refusal.name_taken(name) }
   @ledger.post(Change { name, budgeted: 0, spent: amount, reason: :cause(cause) })
 }
@@ -135,11 +139,13 @@ pub fn Account.add_cost(edit self, name: Str, amount: Amount, cause: Cause) fail
 // Takes an amount off an awarded subcontract, as for work that's deleted or done more cheaply.
 pub fn Account.add_credit(edit self, name: Str, amount: Amount, cause: Cause, subcontract: Str)
     fails Refusal {
+  claim if succeeds { (old self).can_add(name, amount) }
   claim if succeeds {
     @ledger.changes
       == old @ledger.changes + [Change { name, budgeted: 0, spent: -amount, reason: :cause(cause) }]
   }
 
+  @check_open()
   if @is_taken(name) { fail Refusal.name_taken(name) }
   left = @subcontracts.get(subcontract) else fail Refusal.no_such_subcontract(subcontract)
   if amount > left { fail Refusal.credit_too_large(left) }
@@ -161,6 +167,7 @@ pub fn Account.transfer(edit self, name: Str, amount: Amount, from: Str, to: Str
       and @contract.funds[receiver].name == to
   }
 
+  @check_open()
   if @is_taken(name) { fail Refusal.name_taken(name) }
   giver = @contract.find_fund(from)
   receiver = @contract.find_fund(to)
@@ -183,24 +190,62 @@ pub fn Account.release(edit self, name: Str, amount: Amount, from: Risk, to: Str
       and @contract.funds[receiver].name == to
   }
 
+  @check_open()
   if @is_taken(name) { fail Refusal.name_taken(name) }
   receiver = @contract.find_fund(to)
   proof totals_follow_the_changes(@ledger, @ledger.changes.size)
   @ledger.post(Change.unpriced(name, :release(amount, from, receiver)))
 }
 
+// Makes the final reconciliation, in which the funds repay what the contractor still absorbs for
+// the risks that they cover. After it, an entry can only be approved or reclassified.
+pub fn Account.close(edit self, name: Str) fails Refusal {
+  claim succeeds == ((old self).can_add(name, 0) and (old self).is_bought_out())
+  claim if succeeds {
+    @ledger.changes
+      == old @ledger.changes + [Change { name, budgeted: 0, spent: 0, reason: :closeout }]
+  }
+
+  @check_open()
+  if @is_taken(name) { fail Refusal.name_taken(name) }
+
+  // Only the contract keeps its lines in order.
+  for line, _ in @contract.budget {
+    if @unawarded.has(line) { fail Refusal.still_unawarded(line) }
+  }
+
+  for allowance, _ in @contract.allowances {
+    if @unsettled.has(allowance) { fail Refusal.still_unsettled(allowance) }
+  }
+
+  @ledger.post(Change.unpriced(name, :closeout))
+}
+
+// Every budget line and every allowance has its entry.
+pub spec fn Account.is_bought_out(self) -> Bool {
+  (every name, _ in @contract.budget { @ledger.find(name) is not none })
+    and every name, _ in @contract.allowances { @ledger.find(name) is not none }
+}
+
 pub spec fn Account.has_fund(self, name: Str) -> Bool {
   @contract.funds.any(fund => fund.name == name)
 }
 
-// No entry has this name, and all the amounts together would still be within the limit.
+// The job is open, no entry has this name, and all the amounts together would still be within the
+// limit.
 pub spec fn Account.can_enter(self, name: Str, amount: Amount) -> Bool {
-  @ledger.find(name) is none and @ledger.position().turnover + amount <= max_turnover
+  not @ledger.is_closed()
+    and @ledger.find(name) is none
+    and @ledger.position().turnover + amount <= max_turnover
 }
 
 // The same, for an entry that can't have the name of a budget line or an allowance either.
 pub spec fn Account.can_add(self, name: Str, amount: Amount) -> Bool {
   not @contract.budget.has(name) and not @contract.allowances.has(name) and @can_enter(name, amount)
+}
+
+fn Account.check_open(self) {
+  if @ledger.is_closed() { fail Refusal.job_closed }
 }
 
 fn Account.is_taken(self, name: Str) -> Bool {
@@ -249,7 +294,7 @@ fn Account.find_cause(self, name: Str) -> (Size, Cause) {
   match @ledger.changes[at].reason {
     :cause(cause) => (at, cause)
     :settled_allowance => fail Refusal.allowance_has_no_cause(name)
-    :transfer(_, _, _) | :release(_, _, _) => fail Refusal.move_has_no_cause(name)
+    :transfer(_, _, _) | :release(_, _, _) | :closeout => fail Refusal.move_has_no_cause(name)
   }
 }
 

@@ -159,3 +159,20 @@ test "all that a transfer asks for counts toward the limit, however little it mo
   expect job.ledger.shortfall(0) == max_turnover - 2
   expect job.add_cost("flag", 0.01, :approved_scope) fails :too_much_money
 }
+
+test "the refusal to close names the contract's first open line, in whatever order others went" {
+  var terms = Contract(Rates { fee: 5, contractor_share: 25 })
+  for name in ["c", "b", "a"] { terms.add_budget_line(name, 0) }
+  var job = Account(terms)
+  job.award("c", 0)
+  expect job.close("final") fails :still_unawarded("b")
+}
+
+test "an account at the limit can be closed" {
+  half = max_turnover.div(2, :down)
+  var job = vast(half, 0)
+  job.add_cost("storm", half, :risk(:weather))
+  job.award("steel", 0)
+  job.close("final")
+  expect (job.statement().absorbed, job.statement().owner_total) == (0, max_turnover)
+}

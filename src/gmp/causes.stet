@@ -4,6 +4,7 @@ import ./money { Amount, Usd, max_turnover }
 pub type Cause = approved_scope | unapproved_scope | risk(Risk)
 
 // A cause that the contractor took on by promising a ceiling. Contingency may pay for these alone.
+// The closeout repays them in this order.
 pub type Risk =
   | buyout      // a subcontract's price differs from the estimate
   | design_gap  // work that the drawings implied and the budget missed

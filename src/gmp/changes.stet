@@ -16,6 +16,7 @@ pub type Reason =
   | cause(Cause)
   | transfer(asked: Amount, from: Size, to: Size)
   | release(asked: Amount, from: Risk, to: Size)
+  | closeout
 
 // A change that only moves money that the job already has.
 internal fn Change.unpriced(name: Str, reason: Reason) -> Change {
@@ -25,7 +26,7 @@ internal fn Change.unpriced(name: Str, reason: Reason) -> Change {
 // What a transfer or a release asks to move, or 0.
 pub fn Change.asked(self) -> Amount {
   match @reason {
-    :settled_allowance | :cause(_) => 0
+    :settled_allowance | :cause(_) | :closeout => 0
     :transfer(asked, _, _) | :release(asked, _, _) => asked
   }
 }
@@ -40,6 +41,7 @@ pub fn Change.is_well_formed(self, fund_count: Size) -> Bool {
     :settled_allowance | :cause(_) => true
     :transfer(_, from, to) => is_unpriced and from < fund_count and to < fund_count and from != to
     :release(_, _, to) => is_unpriced and to < fund_count
+    :closeout => is_unpriced
   }
 }
 

@@ -144,3 +144,18 @@ internal fn repay(edit funds: List<Fund>, risk: Risk, credit: Amount) -> Amount 
   for at in reverse 0..funds.size { rest = funds[at].recover(risk, rest) }
   rest
 }
+
+// Draws what the contractor is owed for each risk in turn, and returns the total that it's repaid.
+internal fn reconcile(edit funds: List<Fund>, edit owed: ByRisk) -> Amount {
+  proved require owed.total() <= max_turnover
+
+  var repaid: Amount = 0
+  for risk in Risk.all {
+    if owed.get(risk) == 0 { continue }
+    part = owed.get(risk) - draw(edit funds, risk, owed.get(risk))
+    owed.add(risk, -part)
+    repaid += part
+  }
+
+  repaid
+}

@@ -23,6 +23,7 @@ pub type Event =
   | credit(Text, Amount, Cause, Text)
   | transfer(Text, Amount, Text, Text)
   | release(Text, Amount, Risk, Text)
+  | close(Text)
   | approve(Text)
   | reclassify(Text, Cause)
 
@@ -34,7 +35,11 @@ pub data Draw {
   funds_left_out: Int where 0 <= it <= 4,
   savings_fund: Slot?,
   steps: [Step; 32],
+  ending: Ending?,
 }
+
+// Few jobs would buy everything by chance. So an ending buys what's left, closes, and goes on.
+data Ending { prices: [Units; 4], steps: [Step; 6] }
 
 // Amounts are small multiples of one unit, so that they often tie. With the largest unit, most jobs
 // run into the limit on their amounts.
@@ -61,11 +66,12 @@ type Step =
   | credit(u8, Units, FewCauses)
   | transfer(Units, Slot, Slot)
   | release(Units, FewRisks, Slot)
+  | close
   | approve(u8)
   | reclassify(u8, FewCauses)
   | misnamed(Verb, u8, u8, Units)
 
-type Verb = award | settle | cost | credit | transfer | release | approve | reclassify
+type Verb = award | settle | cost | credit | transfer | release | close | approve | reclassify
 
 fn Draw.amount(self, units: Int) -> Amount { Usd.units(units * @unit.cents) }
 
@@ -105,10 +111,28 @@ pub fn Draw.terms(self) -> Terms {
   }
 }
 
+fn Draw.all_steps(self) -> List<Step> {
+  var steps = copy @steps[..]
+  ending = @ending else return steps
+  for slot in 0..4 {
+    if not steps.any(step => step is :award(line, _, _) and line == slot) {
+      steps.push(:award(slot, ending.prices[slot], none))
+    }
+
+    if not steps.any(step => step is :settle(item, _) and item == slot) {
+      steps.push(:settle(slot, ending.prices[slot]))
+    }
+  }
+
+  steps.push(:close)
+  steps.extend(ending.steps)
+  steps
+}
+
 // Some of these will be refused.
 pub fn Draw.events(self) -> List<Event> {
   var events = List<Event>(), awards = List<Text>(), entries = List<Text>(), scope = List<Text>()
-  for at, step in @steps {
+  for at, step in @all_steps() {
     event: Event = match step {
       :award(slot, units, why) => :award("line{slot}", @amount(units), why.map(few => @cause(few)))
       :settle(slot, units) => :settle("item{slot}", @amount(units))
@@ -117,6 +141,7 @@ pub fn Draw.events(self) -> List<Event> {
         :credit("credit{at}", @amount(units / 2), @cause(why), one_of(awards, pick))
       :transfer(units, from, to) => :transfer("move{at}", @amount(units), @fund(from), @fund(to))
       :release(units, from, to) => :release("move{at}", @amount(units / 2), @risk(from), @fund(to))
+      :close => :close("final{at}")
       :approve(pick) => :approve(one_of(scope, pick))
       :reclassify(pick, why) => :reclassify(one_of(entries, pick), @cause(why))
       :misnamed(verb, pick, other, units) => {
@@ -146,6 +171,7 @@ fn any_event(verb: Verb, name: Text, amount: Amount, other: Text) -> Event {
     :credit => :credit(name, amount, :approved_scope, other)
     :transfer => :transfer(name, amount, "pot1", other)
     :release => :release(name, amount, :buyout, other)
+    :close => :close(name)
     :approve => :approve(name)
     :reclassify => :reclassify(name, :unapproved_scope)
   }
@@ -154,7 +180,7 @@ fn any_event(verb: Verb, name: Text, amount: Amount, other: Text) -> Event {
 pub fn Event.name(self) -> Text {
   match self {
     :award(name, _, _) | :settle(name, _) | :cost(name, _, _) | :credit(name, _, _, _) => name
-    :transfer(name, _, _, _) | :release(name, _, _, _) => name
+    :transfer(name, _, _, _) | :release(name, _, _, _) | :close(name) => name
     :approve(name) | :reclassify(name, _) => name
   }
 }
@@ -163,7 +189,7 @@ pub fn Event.name(self) -> Text {
 pub fn Event.cause(self) -> Cause? {
   match self {
     :award(_, _, cause) => cause else :risk(:buyout)
-    :settle(_, _) | :transfer(_, _, _, _) | :release(_, _, _, _) => none
+    :settle(_, _) | :transfer(_, _, _, _) | :release(_, _, _, _) | :close(_) => none
     :cost(_, _, cause) | :credit(_, _, cause, _) | :reclassify(_, cause) => cause
     :approve(_) => :approved_scope
   }
@@ -187,6 +213,7 @@ pub fn enter(edit job: Account, event: Event) -> Revision? {
     :credit(name, amount, cause, subcontract) => job.add_credit(name, amount, cause, subcontract)
     :transfer(name, amount, from, to) => job.transfer(name, amount, from, to)
     :release(name, amount, from, to) => job.release(name, amount, from, to)
+    :close(name) => job.close(name)
     :approve(name) => return job.approve(name)
     :reclassify(name, cause) => return job.reclassify(name, cause)
   }

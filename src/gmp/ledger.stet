@@ -16,6 +16,11 @@ pub type Ledger {
   claim every position in @positions { position.reimbursed >= 0 }
   claim every name, at in @places { at < @changes.size and @changes[at].name == name }
 
+  // Nothing follows a closeout.
+  claim every at, change in @changes {
+    if change.reason is :closeout { at == @changes.size - 1 }
+  }
+
   // So no two changes have the same name.
   claim every at, change in @changes { @places.get(change.name) == at }
 
@@ -32,6 +37,8 @@ pub fn Ledger.new(opening: Position) -> Ledger {
 pub fn Ledger.find(self, name: Str) -> Size? { @places.get(name) }
 
 pub fn Ledger.position(self) -> read Position { @positions[@changes.size] }
+
+pub fn Ledger.is_closed(self) -> Bool { @changes.last() is some(last) and last.reason is :closeout }
 
 pub fn Ledger.routing(self, at: Size) -> Routing {
   require at < @changes.size
@@ -71,7 +78,7 @@ pub fn Ledger.shortfall(self, at: Size) -> Usd {
 internal fn Ledger.post(edit self, change: Change) {
   require change.budgeted <= @position().unbought
   proved require change.is_well_formed(@position().funds.size)
-  proved require @find(change.name) is none
+  proved require @find(change.name) is none, not @is_closed()
   claim succeeds
     == ((old self).position().has_room_for(change)
       and (old self).position().after(change).reimbursed >= 0)

@@ -1,7 +1,7 @@
 // Compares an Account with a slow model of README.md's rules. The model keeps no balances. It lists
 // every payment in cents, and works them all out again from the causes as they now stand.
 import ./account { Rerouted, Revision }
-import ./causes { Cause }
+import ./causes { Cause, Risk }
 import ./contingency { FundTerms }
 import ./drawn_jobs { Draw, Event, Terms }
 import ./money { Usd }
@@ -18,6 +18,7 @@ data Entry {
   cause: Cause? = none,
   subcontract: Text? = none,
   move: Move? = none,
+  is_closeout: Bool = false,
 }
 
 data Move { asked: Int, from: Payer, to: Payer, saved_by: Cause? = none }
@@ -81,11 +82,40 @@ fn queue_for(
   queue
 }
 
+const closeout_order: List<Risk> = [
+  :buyout,
+  :design_gap,
+  :site_condition,
+  :weather,
+  :escalation,
+  :sub_default,
+  :rework,
+  :negligence,
+]
+
+fn closed_out(terms: Terms, earlier: [Payment], name: Text) -> List<Payment> {
+  var payments = copy earlier
+  for risk in closeout_order {
+    cause: Cause = :risk(risk)
+    for fund in terms.funds {
+      if fund.excludes.has(risk) { continue }
+      owed = paid_by(payments.filter(payment => payment.cause == cause), :contractor)
+      cents = min(owed, balance_of(terms, payments, :fund(fund.name)))
+      if cents == 0 { continue }
+      payments.push(Payment { name, cause, payer: :fund(fund.name), cents, kind: :draw })
+      payments.push(Payment { name, cause, payer: :contractor, cents: -cents, kind: :draw })
+    }
+  }
+
+  payments
+}
+
 // Fails if the owner would ever have paid less than nothing.
 fn payments_for(terms: Terms, entries: [Entry]) -> List<Payment> {
   var payments = List<Payment>()
   for at, entry in entries {
     Entry { name, cause, .. } = entry
+    if entry.is_closeout { payments = closed_out(terms, payments, name) }
     if entry.move is some(move) {
       source = payments.filter(payment => move.saved_by is none or payment.cause == move.saved_by)
       cents = min(move.asked, balance_of(terms, source, move.from))
@@ -167,6 +197,8 @@ fn Model.statement(self) -> Statement {
 
 fn Model.find(self, name: Str) -> Size? { @entries.find_where(entry => entry.name == name) }
 
+fn Model.is_closed(self) -> Bool { @entries.any(entry => entry.is_closeout) }
+
 fn Model.require_new(self, name: Str) {
   if (@terms.budget + @terms.allowances).any(line => line.name == name) or @find(name) is not none {
     fail Refusal.name_taken(name)
@@ -181,6 +213,7 @@ fn Model.fund(self, name: Str) -> Payer {
 fn Model.entries_after(self, event: Event) -> List<Entry> {
   name = event.name()
   cause = event.cause()
+  if @is_closed() and event is not :approve(_) | :reclassify(_, _) { fail Refusal.job_closed }
   var entries = @entries
   match event {
     :award(_, price, _) => {
@@ -224,9 +257,24 @@ fn Model.entries_after(self, event: Event) -> List<Entry> {
       move = Move { asked: amount.units, from: :set_aside, to: @fund(to), saved_by: :risk(risk) }
       entries.push(Entry { name, move })
     }
+    :close(_) => {
+      @require_new(name)
+      if @terms.budget.first_where(line => @find(line.name) is none) is some(line) {
+        fail Refusal.still_unawarded(line.name)
+      }
+
+      if @terms.allowances.first_where(item => @find(item.name) is none) is some(item) {
+        fail Refusal.still_unsettled(item.name)
+      }
+
+      entries.push(Entry { name, is_closeout: true })
+    }
     :approve(_) | :reclassify(_, _) => {
       at = @find(name) else fail Refusal.no_such_entry(name)
-      if entries[at].move is not none { fail Refusal.move_has_no_cause(name) }
+      if entries[at].move is not none or entries[at].is_closeout {
+        fail Refusal.move_has_no_cause(name)
+      }
+
       old_cause = entries[at].cause else fail Refusal.allowance_has_no_cause(name)
       if event is :approve(_) and old_cause is not :unapproved_scope {
         fail Refusal.not_awaiting_approval(name)
@@ -286,6 +334,7 @@ test "an account agrees with the model after every event" (draw: Draw) {
     expect outcome_of(() => drawn_jobs.enter(edit job, event))
       == outcome_of(() => model.enter(event))
     expect job.statement() == model.statement()
+    expect job.ledger.is_closed() == model.is_closed()
     expect job.ledger.changes.map(change => change.name) == model.entries.map(entry => entry.name)
     for at, entry in model.entries {
       expect job.ledger.routing(at) == model.routing(entry.name)

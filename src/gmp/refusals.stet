@@ -16,6 +16,9 @@ pub type Refusal =
   | allowance_has_no_cause(Text)
   | move_has_no_cause(Text)
   | not_awaiting_approval(Text)
+  | still_unawarded(Text)
+  | still_unsettled(Text)
+  | job_closed
   | over_refund(Text)
   | too_much_money
 
@@ -36,6 +39,9 @@ pub Refusal is Shown {
       :allowance_has_no_cause(name) => "{name} is an allowance, so it has no cause to change"
       :move_has_no_cause(name) => "{name} only moves money, so it has no cause to change"
       :not_awaiting_approval(name) => "{name} isn't an unapproved scope change"
+      :still_unawarded(name) => "the job can't close until {name} has been awarded"
+      :still_unsettled(name) => "the job can't close until {name} has been settled"
+      :job_closed => "the job is closed, so its entries can only be approved or reclassified"
       :over_refund(name) => "{name} would give the owner back more than the owner had paid"
       :too_much_money => "the amounts add up to more than {max_turnover.text().with_commas()}"
     }

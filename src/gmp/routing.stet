@@ -100,8 +100,8 @@ pub fn Position.after(self, change: Change) -> Position {
       - @dropped
       + if change.reason is :cause(:unapproved_scope) { change.spent - change.budgeted } else { 0 }
 
-  // A fund's balance only ever falls for an overrun whose cause is a risk that it covers, or
-  // for a transfer from it.
+  // A fund's balance only ever falls for an overrun whose cause is a risk that it covers, for
+  // a transfer from it, or at the closeout.
   claim result.funds.size == @funds.size
   claim every at, fund in @funds { result.funds[at].terms == fund.terms }
   claim every at, fund in @funds {
@@ -109,6 +109,7 @@ pub fn Position.after(self, change: Change) -> Position {
       match change.reason {
         :cause(:risk(risk)) => change.spent > change.budgeted and not fund.terms.excludes.has(risk)
         :transfer(_, from, _) => from == at
+        :closeout => true
         else => false
       }
     }
@@ -184,6 +185,7 @@ fn Position.post(edit self, change: Change) {
       @set_aside_risks.add(risk, -moved)
       @funds[to].move(moved)
     }
+    :closeout => absorbed = -contingency.reconcile(edit @funds, edit @absorbed_risks)
   }
 
   @unbought -= change.budgeted

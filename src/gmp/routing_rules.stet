@@ -178,7 +178,7 @@ pub spec fn released_by(before: Position, change: Change, risk: Risk) -> Int {
 // So a saving repays nothing that was paid for another risk, and an overrun uses nothing it saved.
 pub proof fn a_change_is_booked_to_its_own_risk(before: Position, change: Change, other: Risk) {
   require before.can_take(change)
-  require change.reason != :cause(:risk(other))
+  require change.reason != :cause(:risk(other)), change.reason is not :closeout
 
   spec after = before.after(change)
   claim after.absorbed_risks.get(other) == before.absorbed_risks.get(other)
@@ -208,7 +208,7 @@ pub proof fn a_risk_is_borne_until_it_is_repaid(before: Position, change: Change
   spec left = after.set_aside_risks.get(risk).units
   claim if has_savings_fund_for(before, risk) { left <= max(-net, 0) } else { left == max(-net, 0) }
 
-  if change.reason != :cause(:risk(risk)) {
+  if change.reason != :cause(:risk(risk)) and change.reason is not :closeout {
     a_change_is_booked_to_its_own_risk(before, change, risk)
   }
 }
@@ -222,7 +222,7 @@ pub proof fn savings_that_were_set_aside_never_pay_for_another_cause(
 
   spec after = before.after(change)
   spec own = match change.reason {
-    :settled_allowance | :cause(:approved_scope) | :transfer(_, _, _) => 0
+    :settled_allowance | :cause(:approved_scope) | :transfer(_, _, _) | :closeout => 0
     :cause(:unapproved_scope) => before.dropped
     :cause(:risk(risk)) => before.set_aside_risks.get(risk)
     :release(asked, risk, _) => min(asked, before.set_aside_risks.get(risk))

@@ -97,6 +97,9 @@ balances go. The owner pays for those draws, and "Drawn" includes them. Unapprov
 and what's set aside isn't touched, so release any savings that should pay before you close. What's
 left is split as before, and the statement calls it "Final savings".
 
+Until then, "of which funds would repay at closeout" is what closing would repay from today's
+balances. It's `repayable` in the library's statement, and no other figure anticipates it.
+
 Closing is refused while a budget line is unawarded or an allowance is unsettled. After it, every
 event is refused except `approve` and `reclassify`, which replay the closeout too.
 

@@ -26,24 +26,25 @@ Fund        Opening  Savings in  Moved      Drawn    Balance
 design    60,000.00        0.00   0.00  60,000.00       0.00
 general  120,000.00   25,000.00   0.00  67,000.00  78,000.00
 
-Ceiling                                 3,606,200.00
-  As signed                             3,494,400.00
-  Approved scope changes                   85,000.00
-  Settled allowances                       22,500.00
-  Fee on those changes                      4,300.00
+Ceiling                                     3,606,200.00
+  As signed                                 3,494,400.00
+  Approved scope changes                       85,000.00
+  Settled allowances                           22,500.00
+  Fee on those changes                          4,300.00
 
-Spent                                   2,941,750.40
-  Paid by the owner                     2,859,500.00
-  Absorbed by the contractor               82,250.40
-    of which unapproved scope              64,000.00
+Spent                                       2,941,750.40
+  Paid by the owner                         2,859,500.00
+  Absorbed by the contractor                   82,250.40
+    of which unapproved scope                  64,000.00
+    of which funds would repay at closeout          0.00
 
-Savings, if the rest goes to budget        78,000.00
-  Owner's share                            58,500.00
-    of which dropped without approval           0.00
-  Contractor's share                       19,500.00
+Savings, if the rest goes to budget            78,000.00
+  Owner's share                                58,500.00
+    of which dropped without approval               0.00
+  Contractor's share                           19,500.00
 
-Owner's final price, on the same basis  3,547,700.00
-  Costs so far                          2,859,500.00
-  Still to award or settle                530,000.00
-  Fee                                     138,700.00
-  Contractor's share of savings            19,500.00
+Owner's final price, on the same basis      3,547,700.00
+  Costs so far                              2,859,500.00
+  Still to award or settle                    530,000.00
+  Fee                                         138,700.00
+  Contractor's share of savings                19,500.00

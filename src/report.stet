@@ -101,6 +101,7 @@ fn statement_table(totals: Statement, is_closed: Bool) -> Text {
     row("  Paid by the owner", [totals.reimbursed]),
     row("  Absorbed by the contractor", [totals.absorbed]),
     row("    of which unapproved scope", [totals.unapproved]),
+    row("    of which funds would repay at closeout", [totals.repayable]),
     [],
     row(savings, [totals.savings]),
     row("  Owner's share", [totals.owner_savings]),

@@ -127,6 +127,7 @@ fn expected_statement(totals: Statement, is_closed: Bool) -> List<Section> {
       labeled("  Paid by the owner", [totals.reimbursed]),
       labeled("  Absorbed by the contractor", [totals.absorbed]),
       labeled("    of which unapproved scope", [totals.unapproved]),
+      labeled("    of which funds would repay at closeout", [totals.repayable]),
     ],
     [
       labeled(savings, [totals.savings]),
@@ -250,6 +251,7 @@ fn bearers_of(report: [Section], name: Str) -> Text {
 
 const absorbed_label = "Absorbed by the contractor"
 const unapproved_label = "of which unapproved scope"
+const repayable_label = "of which funds would repay at closeout"
 
 test "a defaulted subcontract's credit offsets its replacement, in either order" with scenarios {
   credit = "credit gone 900 sub_default from steel"
@@ -448,13 +450,14 @@ test "closing uses a saving that came after the storm" with scenarios {
   job = "budget a 1,000\nfund general 50\nsavings to general\ncost storm 150 weather\naward a 900"
   open = worked([job])
   expect (stated(open, absorbed_label), stated(open, savings_label)) == (100, 100)
-  expect stated(open, price_label) == 1017
+  expect (stated(open, repayable_label), stated(open, price_label)) == (100, 1017)
 
   closed = worked([job, "close final"])
   expect rows_under(closed, "Entry")[2]
     == ["final", "closeout", "0.00", "0.00", "general fund 100.00; contractor -100.00"]
   expect rows_under(closed, "Fund") == [["general", "50.00", "100.00", "0.00", "150.00", "0.00"]]
   expect (stated(closed, absorbed_label), stated(closed, final_savings_label)) == (0, 0)
+  expect stated(closed, repayable_label) == 0
   expect (stated(closed, "Ceiling"), stated(closed, final_price_label)) == (1092, 1092)
 }
 
@@ -560,4 +563,16 @@ test "closing doesn't repay unapproved scope, which can still be approved" with 
     ["    of which dropped without approval", "300.00"],
     ["  Contractor's share", "25.00"],
   ]
+}
+
+test "the forecast is given before the job can close, and counts a fund's money once"
+    with scenarios {
+  report = worked([
+    "budget a 100\nbudget b 100\nfund general 0\nsavings to general",
+    "cost storm 30 weather\ncost redo 30 rework\ncost sign 5 unapproved_scope",
+    "award a 60",
+  ])
+
+  expect (stated(report, absorbed_label), stated(report, repayable_label)) == (65, 40)
+  expect stated(report, savings_label) == 40
 }

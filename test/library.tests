@@ -34,3 +34,23 @@ test "a user can tell one refusal from another" {
   expect job.award("glass", 1) fails Refusal.no_such_budget_line("glass")
   expect job.add_cost("moon", gmp.max_turnover, :approved_scope) fails Refusal.too_much_money
 }
+
+test "a user can move contingency and close the job, and read each figure" {
+  var terms = Contract(Rates { fee: 5, contractor_share: 25 })
+  terms.add_budget_line("steel", 800)
+  terms.add_fund(FundTerms { name: "design", amount: 30, excludes: [:weather] })
+  terms.add_fund(FundTerms { name: "general", amount: 0 })
+
+  var job = Account(terms)
+  job.add_cost("storm", 70, :risk(:weather))
+  expect job.close("final") fails Refusal.still_unawarded("steel")
+  job.award("steel", 780)
+  job.transfer("top-up", 30, "design", "general")
+  job.release("spare", 50, :buyout, "general")
+  expect (job.ledger.shortfall(3), job.statement().repayable) == (30, 50)
+
+  job.close("final")
+  general = job.ledger.position().funds[1]
+  expect job.ledger.is_closed() and (general.moved, general.drawn()) == (50, 50)
+  expect job.add_cost("late", 1, :approved_scope) fails Refusal.job_closed
+}

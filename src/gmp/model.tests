@@ -174,6 +174,7 @@ fn Model.statement(self) -> Statement {
   unbought = @estimates() - entries.sum(entry => entry.budgeted)
   savings = revised - reimbursed - unbought
   dropped = -paid_by(payments.filter(p => p.cause == :unapproved_scope), :set_aside)
+  after_closing = closed_out(terms, payments, "")
   bonus = Int(i128(savings - dropped) * terms.rates.contractor_share.units / 1_000_000)
   Statement {
     original_ceiling: Usd.units(original + original_fee),
@@ -185,6 +186,7 @@ fn Model.statement(self) -> Statement {
     reimbursed: Usd.units(reimbursed),
     absorbed: Usd.units(paid_by(payments, :contractor)),
     unapproved: Usd.units(paid_by(payments.filter(p => p.cause == :unapproved_scope), :contractor)),
+    repayable: Usd.units(paid_by(payments, :contractor) - paid_by(after_closing, :contractor)),
     unbought: Usd.units(unbought),
     fee: Usd.units(fee),
     savings: Usd.units(savings),

@@ -82,6 +82,14 @@ pub fn Position.can_take(self, change: Change) -> Bool {
 
 pub fn Position.cost_ceiling(self) -> Usd { @original + @scope_changes + @allowance_changes }
 
+// What the funds would repay the contractor if the job closed now.
+pub fn Position.repayable(self) -> Amount {
+  claim never panics
+
+  var funds = copy @funds, owed = @absorbed_risks
+  contingency.reconcile(edit funds, edit owed)
+}
+
 pub fn Position.after(self, change: Change) -> Position {
   require @can_take(change)
   claim never panics

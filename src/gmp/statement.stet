@@ -19,6 +19,7 @@ pub data Statement {
   reimbursed: Usd,  // what the owner pays of `spent`
   absorbed: Usd,    // what the contractor pays of it
   unapproved: Usd,  // the part of `absorbed` that's unapproved scope
+  repayable: Usd,   // the part of `absorbed` that the funds would repay if the job closed now
   unbought: Usd,
   fee: Usd,
   savings: Usd,
@@ -50,6 +51,7 @@ pub spec fn Statement.describes(self, position: Position) -> Bool {
     and @reimbursed == position.reimbursed
     and @absorbed == position.absorbed
     and @unapproved == position.unapproved
+    and @repayable == position.repayable()
     and @unbought == position.unbought
     and @dropped == position.dropped
     and @savings == position.set_aside + position.funds.sum(fund => fund.balance)
@@ -81,6 +83,7 @@ pub fn Statement.new(position: Position, rates: Rates) -> Statement {
     reimbursed: position.reimbursed,
     absorbed: position.absorbed,
     unapproved: position.unapproved,
+    repayable: position.repayable(),
     unbought: position.unbought,
     fee,
     savings,
@@ -125,12 +128,13 @@ pub proof fn unapproved_scope_leaves_the_contractors_share(
   }
 }
 
+// Only the forecast may change, since the money may now be in a fund that covers other risks.
 pub proof fn moving_money_leaves_the_statement(position: Position, change: Change, rates: Rates) {
   require position.cost_ceiling() >= 0, position.can_take(change)
   require change.reason is :transfer(_, _, _) | :release(_, _, _)
   claim if Statement(position, rates) returns before {
     if position.after(change) returns next and Statement(next, rates) returns after {
-      after == before
+      after == Statement { ..before, repayable: after.repayable }
     }
   }
 }

@@ -26,6 +26,7 @@ test "a statement worked by hand" {
     reimbursed: 280,
     absorbed: 10,
     unapproved: 3,
+    repayable: 0,
     unbought: 800,
     fee: 58,
     savings: 80,

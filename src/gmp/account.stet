@@ -172,7 +172,6 @@ pub fn Account.transfer(edit self, name: Str, amount: Amount, from: Str, to: Str
   giver = @contract.find_fund(from)
   receiver = @contract.find_fund(to)
   if giver == receiver { fail Refusal.same_fund(from) }
-  proof totals_follow_the_changes(@ledger, @ledger.changes.size)
   @ledger.post(Change.unpriced(name, :transfer(amount, giver, receiver)))
 }
 
@@ -193,7 +192,6 @@ pub fn Account.release(edit self, name: Str, amount: Amount, from: Risk, to: Str
   @check_open()
   if @is_taken(name) { fail Refusal.name_taken(name) }
   receiver = @contract.find_fund(to)
-  proof totals_follow_the_changes(@ledger, @ledger.changes.size)
   @ledger.post(Change.unpriced(name, :release(amount, from, receiver)))
 }
 
@@ -218,6 +216,16 @@ pub fn Account.close(edit self, name: Str) fails Refusal {
     if @unsettled.has(allowance) { fail Refusal.still_unsettled(allowance) }
   }
 
+  prove if @unawarded.keys().first() is some(line) {
+    @unawarded.has(line) and @contract.budget.has(line)
+  }
+
+  prove @unawarded.is_empty()
+  prove if @unsettled.keys().first() is some(item) {
+    @unsettled.has(item) and @contract.allowances.has(item)
+  }
+
+  prove @unsettled.is_empty()
   @ledger.post(Change.unpriced(name, :closeout))
 }
 

@@ -2,6 +2,7 @@
 import ./account { Account }
 import ./causes { Risk }
 import ./changes { Change, Reason }
+import ./contingency
 import ./routing_rules { a_risk_is_borne_until_it_is_repaid, borne_for, released_by }
 
 pub proof fn the_funds_stay_as_the_contract_gives_them(job: Account, count: Size) {
@@ -85,4 +86,24 @@ pub proof fn a_risk_is_netted_over_the_job(job: Account, count: Size, risk: Risk
     the_funds_stay_as_the_contract_gives_them(job, count - 1)
     a_risk_is_borne_until_it_is_repaid(job.ledger.positions[count - 1], changes[count - 1], risk)
   }
+}
+
+// This holds of every closed account, and so after a reclassification too.
+pub proof fn a_closed_job_leaves_nothing_that_a_fund_could_repay(job: Account) {
+  require job.ledger.is_closed()
+
+  spec now = job.ledger.position()
+  claim every risk: Risk {
+    every fund in now.funds {
+      if fund.balance > 0 and not fund.terms.excludes.has(risk) {
+        now.absorbed_risks.get(risk) == 0
+      }
+    }
+  }
+
+  claim job.statement().repayable == 0 and job.statement().unbought == 0
+
+  spec last = job.ledger.changes.size - 1
+  prove now == job.ledger.positions[last].after(job.ledger.changes[last])
+  prove contingency.can_repay_nothing(now.funds, now.absorbed_risks)
 }

@@ -148,9 +148,37 @@ internal fn repay(edit funds: List<Fund>, risk: Risk, credit: Amount) -> Amount 
 // Draws what the contractor is owed for each risk in turn, and returns the total that it's repaid.
 internal fn reconcile(edit funds: List<Fund>, edit owed: ByRisk) -> Amount {
   proved require owed.total() <= max_turnover
+  claim never panics
+  claim result == (old owed).total() - owed.total()
+  claim funds.sum(fund => fund.balance) == (old funds).sum(fund => fund.balance) - result
+  claim have_only_paid(funds, old funds)
+  claim every risk: Risk {
+    is_booked(funds, old funds, risk, (old owed).get(risk) - owed.get(risk))
+  }
+
+  claim every risk: Risk { has_had_its_turn(funds, old funds, risk, owed.get(risk)) }
+  claim can_repay_nothing(funds, owed)
+  claim if can_repay_nothing(old funds, old owed) { result == 0 }
 
   var repaid: Amount = 0
-  for risk in Risk.all {
+  for turn, risk in Risk.all {
+    invariant repaid == (old owed).total() - owed.total()
+    invariant funds.sum(fund => fund.balance) == (old funds).sum(fund => fund.balance) - repaid
+    invariant have_only_paid(funds, old funds)
+    invariant every other: Risk {
+      is_booked(funds, old funds, other, (old owed).get(other) - owed.get(other))
+    }
+
+    invariant every other: Risk {
+      if Int(other) < turn {
+        has_had_its_turn(funds, old funds, other, owed.get(other))
+      } else {
+        owed.get(other) == (old owed).get(other)
+      }
+    }
+
+    invariant if can_repay_nothing(old funds, old owed) { repaid == 0 }
+
     if owed.get(risk) == 0 { continue }
     part = owed.get(risk) - draw(edit funds, risk, owed.get(risk))
     owed.add(risk, -part)
@@ -158,4 +186,48 @@ internal fn reconcile(edit funds: List<Fund>, edit owed: ByRisk) -> Amount {
   }
 
   repaid
+}
+
+// No money has come into a fund since `before`, or left it except to pay for a risk.
+pub spec fn have_only_paid(funds: [Fund], before: [Fund]) -> Bool {
+  funds.size == before.size and every at, fund in funds {
+    fund.terms == before[at].terms
+      and fund.deposited == before[at].deposited
+      and fund.moved == before[at].moved
+      and fund.balance <= before[at].balance
+  }
+}
+
+// Since `before`, the funds together have paid just this much for the risk, and none was repaid.
+pub spec fn is_booked(funds: [Fund], before: [Fund], risk: Risk, amount: Usd) -> Bool {
+  funds.size == before.size
+    and amount >= 0
+    and funds.sum(fund => fund.paid.get(risk)) == before.sum(fund => fund.paid.get(risk)) + amount
+    and every at, fund in funds {
+      0 <= fund.paid.get(risk) - before[at].paid.get(risk) <= amount
+    }
+}
+
+// Each fund that covers the risk either ran out before it paid for a later risk, or else left
+// nothing of this one to a later fund or to the contractor.
+pub spec fn has_had_its_turn(funds: [Fund], before: [Fund], risk: Risk, still_owed: Usd) -> Bool {
+  funds.size == before.size and every at, fund in funds {
+    ran_out = fund.balance == 0 and every later: Risk {
+      Int(later) <= Int(risk) or fund.paid.get(later) == before[at].paid.get(later)
+    }
+
+    left_nothing = still_owed == 0 and every later in at + 1..funds.size {
+      funds[later].paid.get(risk) == before[later].paid.get(risk)
+    }
+
+    fund.terms.excludes.has(risk) or ran_out or left_nothing
+  }
+}
+
+// No fund that has money covers a risk for which the contractor is owed.
+pub spec fn can_repay_nothing(funds: [Fund], owed: ByRisk) -> Bool {
+  every risk: Risk {
+    owed.get(risk) == 0
+      or every fund in funds { fund.terms.excludes.has(risk) or fund.balance == 0 }
+  }
 }

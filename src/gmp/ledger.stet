@@ -14,6 +14,8 @@ pub type Ledger {
   claim @positions.size == @changes.size + 1
   claim every at, change in @changes { leads_to(@positions[at], change, @positions[at + 1]) }
   claim every position in @positions { position.reimbursed >= 0 }
+  claim every position in @positions { position.funds.size == @positions[0].funds.size }
+  claim every change in @changes { change.is_well_formed(@positions[0].funds.size) }
   claim every name, at in @places { at < @changes.size and @changes[at].name == name }
 
   // Nothing follows a closeout.
@@ -76,7 +78,7 @@ pub fn Ledger.shortfall(self, at: Size) -> Usd {
 }
 
 internal fn Ledger.post(edit self, change: Change) {
-  require change.budgeted <= @position().unbought
+  proved require change.budgeted <= @position().unbought
   proved require change.is_well_formed(@position().funds.size)
   proved require @find(change.name) is none, not @is_closed()
   claim succeeds
@@ -137,8 +139,13 @@ fn replay(take start: Position, changes: [Change]) -> List<Position> {
     }
   }
 
+  claim if succeeds {
+    every position in result { position.funds.size == (old start).funds.size }
+  }
+
   var positions: List<Position> = [start]
   for at, change in changes {
+    invariant every position in positions { position.funds.size == (old start).funds.size }
     invariant positions[at].turnover + changes[at..].sum(later => later.turnover()) <= max_turnover
     invariant changes[at..].sum(later => later.budgeted) <= positions[at].unbought
 
@@ -175,7 +182,7 @@ pub proof fn totals_follow_the_changes(ledger: Ledger, count: Size) {
   claim now.spent == opening.spent + changes.sum(change => change.spent)
   claim now.unbought == opening.unbought - changes.sum(change => change.budgeted)
   claim now.turnover == opening.turnover + changes.sum(change => change.turnover())
-  claim now.original == opening.original and now.funds.size == opening.funds.size
+  claim now.original == opening.original
   claim now.scope_changes + now.allowance_changes
     == opening.scope_changes
       + opening.allowance_changes

@@ -85,6 +85,8 @@ pub fn Position.cost_ceiling(self) -> Usd { @original + @scope_changes + @allowa
 // What the funds would repay the contractor if the job closed now.
 pub fn Position.repayable(self) -> Amount {
   claim never panics
+  claim result <= @absorbed - @unapproved and result <= @funds.sum(fund => fund.balance)
+  claim if contingency.can_repay_nothing(@funds, @absorbed_risks) { result == 0 }
 
   var funds = copy @funds, owed = @absorbed_risks
   contingency.reconcile(edit funds, edit owed)
@@ -96,6 +98,7 @@ pub fn Position.after(self, change: Change) -> Position {
   claim result.turnover == @turnover + change.turnover()
   claim result.spent == @spent + change.spent
   claim result.unbought == @unbought - change.budgeted
+  claim if change.reason is not :cause(_) { result.reimbursed >= @reimbursed + change.spent }
   claim result.original == @original and result.savings_fund == @savings_fund
   claim result.scope_changes + result.allowance_changes
     == @scope_changes + @allowance_changes + change.ceiling_move()
@@ -112,15 +115,23 @@ pub fn Position.after(self, change: Change) -> Position {
   // a transfer from it, or at the closeout.
   claim result.funds.size == @funds.size
   claim every at, fund in @funds { result.funds[at].terms == fund.terms }
-  claim every at, fund in @funds {
-    if result.funds[at].balance < fund.balance {
-      match change.reason {
-        :cause(:risk(risk)) => change.spent > change.budgeted and not fund.terms.excludes.has(risk)
-        :transfer(_, from, _) => from == at
-        :closeout => true
-        else => false
-      }
+  claim if change.reason is :cause(:risk(risk)) {
+    every at, fund in @funds {
+      result.funds[at].balance >= fund.balance
+        or (change.spent > change.budgeted and not fund.terms.excludes.has(risk))
     }
+  }
+
+  claim if change.reason is :transfer(_, from, _) {
+    every at, fund in @funds { result.funds[at].balance >= fund.balance or at == from }
+  }
+
+  claim if change.reason is not :cause(:risk(_)) | :transfer(_, _, _) | :closeout {
+    every at, fund in @funds { result.funds[at].balance >= fund.balance }
+  }
+
+  claim if change.reason is :closeout {
+    contingency.can_repay_nothing(result.funds, result.absorbed_risks)
   }
 
   // The contractor never absorbs what the owner or a fund should have paid.

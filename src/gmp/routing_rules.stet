@@ -2,7 +2,7 @@
 // entry in a Ledger, whose claims say that each position comes from the one before by `after`.
 import ./causes { Risk }
 import ./changes { Change }
-import ./contingency { Fund }
+import ./contingency { Fund, has_had_its_turn, have_only_paid, is_booked }
 import ./money { Usd }
 import ./routing { Position, Routing }
 
@@ -175,6 +175,20 @@ pub spec fn released_by(before: Position, change: Change, risk: Risk) -> Int {
   }
 }
 
+pub proof fn the_closeout_repays_each_risk_in_turn(before: Position, change: Change, risk: Risk) {
+  require before.can_take(change)
+  require change.reason is :closeout
+
+  spec after = before.after(change)
+  spec still_owed = after.absorbed_risks.get(risk)
+  claim have_only_paid(after.funds, before.funds)
+  claim is_booked(after.funds, before.funds, risk, before.absorbed_risks.get(risk) - still_owed)
+  claim has_had_its_turn(after.funds, before.funds, risk, still_owed)
+  claim after.unapproved == before.unapproved
+    and after.set_aside == before.set_aside
+    and after.set_aside_risks == before.set_aside_risks
+}
+
 // So a saving repays nothing that was paid for another risk, and an overrun uses nothing it saved.
 pub proof fn a_change_is_booked_to_its_own_risk(before: Position, change: Change, other: Risk) {
   require before.can_take(change)
@@ -208,7 +222,9 @@ pub proof fn a_risk_is_borne_until_it_is_repaid(before: Position, change: Change
   spec left = after.set_aside_risks.get(risk).units
   claim if has_savings_fund_for(before, risk) { left <= max(-net, 0) } else { left == max(-net, 0) }
 
-  if change.reason != :cause(:risk(risk)) and change.reason is not :closeout {
+  if change.reason is :closeout {
+    the_closeout_repays_each_risk_in_turn(before, change, risk)
+  } else if change.reason != :cause(:risk(risk)) {
     a_change_is_booked_to_its_own_risk(before, change, risk)
   }
 }
@@ -246,6 +262,23 @@ pub proof fn the_owner_never_pays_for_a_risk_that_every_fund_excludes(
   spec after = before.after(change)
   claim after.reimbursed + after.set_aside_risks.get(risk)
     <= before.reimbursed + before.set_aside_risks.get(risk) + change.budgeted
+}
+
+pub proof fn the_closeout_leaves_a_risk_that_every_fund_excludes(
+  before: Position,
+  change: Change,
+  risk: Risk,
+) {
+  require before.can_take(change)
+  require change.reason is :closeout
+  require every fund in before.funds { fund.terms.excludes.has(risk) }
+
+  spec after = before.after(change)
+  claim after.absorbed_risks.get(risk) == before.absorbed_risks.get(risk)
+
+  the_closeout_repays_each_risk_in_turn(before, change, risk)
+  prove every fund in before.funds { fund.paid.get(risk) == 0 }
+  prove every fund in after.funds { fund.paid.get(risk) == 0 }
 }
 
 pub proof fn nobody_gains_by_an_overrun_or_loses_by_a_saving(before: Position, change: Change) {

@@ -138,3 +138,16 @@ pub proof fn moving_money_leaves_the_statement(position: Position, change: Chang
     }
   }
 }
+
+// The owner pays for it out of the savings. `other_changes_leave_the_ceiling` covers the rest.
+pub proof fn closing_repays_the_forecast(position: Position, change: Change, rates: Rates) {
+  require position.cost_ceiling() >= 0, position.can_take(change)
+  require change.reason is :closeout
+  claim if Statement(position, rates) returns before {
+    if position.after(change) returns next and Statement(next, rates) returns after {
+      after.absorbed == before.absorbed - before.repayable
+        and after.reimbursed == before.reimbursed + before.repayable
+        and after.savings == before.savings - before.repayable
+    }
+  }
+}

@@ -103,7 +103,5 @@ pub proof fn a_closed_job_leaves_nothing_that_a_fund_could_repay(job: Account) {
 
   claim job.statement().repayable == 0 and job.statement().unbought == 0
 
-  spec last = job.ledger.changes.size - 1
-  prove now == job.ledger.positions[last].after(job.ledger.changes[last])
   prove contingency.can_repay_nothing(now.funds, now.absorbed_risks)
 }

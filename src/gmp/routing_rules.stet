@@ -277,7 +277,6 @@ pub proof fn the_closeout_leaves_a_risk_that_every_fund_excludes(
   claim after.absorbed_risks.get(risk) == before.absorbed_risks.get(risk)
 
   the_closeout_repays_each_risk_in_turn(before, change, risk)
-  prove every fund in before.funds { fund.paid.get(risk) == 0 }
   prove every fund in after.funds { fund.paid.get(risk) == 0 }
 }
 

@@ -1,6 +1,6 @@
 #!/bin/sh
 # Runs a job of 100,000 costs through the built program, with 50,000 approvals and one
-# reclassification that replays all of them.
+# reclassification that replays all of them. Then it closes a job of 25,000 of each kind of move.
 set -eu
 
 awk 'BEGIN {
@@ -20,3 +20,25 @@ grep -Eq '^Ceiling +242,000\.00$' out
 grep -Eq '^  Absorbed by the contractor +0\.00$' out
 grep -Eq "^  Owner's share +7,500\.00$" out
 test "$(grep -Ec 'now +general fund 1\.00$' out)" = 50000
+
+awk 'BEGIN {
+  print "contract fee 10% contractor_share 25%"
+  print "fund design 25,000 excludes weather"
+  print "fund general 0"
+  for (i = 0; i < 25000; i++) print "budget line" i " 2"
+  print "cost rock 5,000 weather"
+  print "cost storm 60,000 weather"
+  for (i = 0; i < 25000; i++) {
+    print "award line" i " 1"
+    print "release spare" i " 1 from buyout to general"
+    print "transfer top-up" i " 1 from design to general"
+  }
+  print "close final"
+  print "reclassify rock site_condition"
+}' > job
+
+"$PROGRAM" job > out
+grep -Eq '^final .* general fund 45,000\.00; contractor -45,000\.00$' out
+grep -Eq '^  Absorbed by the contractor +15,000\.00$' out
+grep -Eq '^Final savings +0\.00$' out
+test "$(grep -Fc 'nobody (1.00 short)' out)" = 5000

@@ -176,3 +176,26 @@ test "an account at the limit can be closed" {
   job.close("final")
   expect (job.statement().absorbed, job.statement().owner_total) == (0, max_turnover)
 }
+
+test "a fund that runs out at closeout has repaid the risks in the agreed order" {
+  order: List<Risk> = [
+    :buyout,
+    :design_gap,
+    :site_condition,
+    :weather,
+    :escalation,
+    :sub_default,
+    :rework,
+    :negligence,
+  ]
+
+  var terms = Contract(Rates { fee: 5, contractor_share: 25 })
+  terms.add_fund(FundTerms { name: "idle", amount: 1, excludes: order })
+  terms.add_fund(FundTerms { name: "general", amount: 0 })
+  var job = Account(terms)
+  for risk in reverse order { job.add_cost(risk.name, 0.01, :risk(risk)) }
+  cents = each(0..=8)
+  job.transfer("top-up", Usd.units(cents), "idle", "general")
+  job.close("final")
+  expect order.filter(risk => job.ledger.position().absorbed_risks.get(risk) > 0) == order[cents..]
+}

@@ -3,11 +3,11 @@
 import ./account { Rerouted, Revision }
 import ./causes { Cause, Risk }
 import ./contingency { FundTerms }
-import ./drawn_jobs { Draw, Event, Terms }
+import ./drawn_jobs { Draw, Estimate, Event, Terms }
 import ./money { Usd }
 import ./refusals { Refusal }
 import ./routing { Routing }
-import ./statement { Statement }
+import ./statement { Rates, Statement }
 
 const max_cents = 1_000_000_000_000_000_000
 
@@ -331,8 +331,45 @@ fn outcome_of(action: fn() -> Revision? fails Refusal) -> Outcome {
 }
 
 test "an account agrees with the model after every event" (draw: Draw) {
-  var job = drawn_jobs.open(draw.terms()), model = Model { terms: draw.terms() }
-  for event in draw.events() {
+  expect_agreement(draw.terms(), draw.events())
+}
+
+type Cents = Int where 0 <= it <= 99
+
+// Few drawn jobs end with several risks that compete for several funds. In these, every risk is
+// absorbed before any fund has money.
+test "a closeout with too little money agrees with the model" (
+  costs: [Cents; 8],
+  funds: [(Cents, [Risk; 4]); 4],
+  corrections: [(Risk, Cause); 3],
+) {
+  var terms = Terms {
+    rates: Rates { fee: 4, contractor_share: 25 },
+    budget: [Estimate { name: "line", amount: 4 }],
+    allowances: [],
+    funds: [],
+    savings_fund: none,
+  }
+
+  var events = List<Event>()
+  for at, risk in Risk.all {
+    events.push(:cost(risk.name, Usd.units(costs[at]), :risk(risk)))
+  }
+
+  events.push(:award("line", 0, none))
+  for at, (cents, excludes) in funds {
+    terms.funds.push(FundTerms { name: "pot{at}", amount: 0, excludes: copy excludes[..] })
+    events.push(:release("move{at}", Usd.units(cents), :buyout, "pot{at}"))
+  }
+
+  events.push(:close("final"))
+  for (entry, cause) in corrections { events.push(:reclassify(entry.name, cause)) }
+  expect_agreement(terms, events)
+}
+
+fn expect_agreement(terms: Terms, events: [Event]) {
+  var job = drawn_jobs.open(terms), model = Model { terms }
+  for event in events {
     expect outcome_of(() => drawn_jobs.enter(edit job, event))
       == outcome_of(() => model.enter(event))
     expect job.statement() == model.statement()

@@ -124,16 +124,26 @@ These are proved of the library, for every contract and every sequence of calls.
   changes and settled allowances. No other entry moves the ceiling or the fee.
 - **The funds.** None goes below zero, or pays for a risk that it excludes, or for scope or an
   allowance. They keep the contract's terms and order, and only the one that it names receives
-  savings.
+  savings without a release.
 - **Every cent.** What the owner pays and what the contractor absorbs add up to every cent entered as
   spent, and neither is negative. The parts of each entry's routing add up to its difference.
-- **Who bears a difference.** Each entry follows the table above, to the cent. So a saving repays
-  only what was paid for its own cause, and savings that were set aside never pay for another cause.
-  Nobody gains by an overrun or loses by a saving. See [routing_rules.stet](src/gmp/routing_rules.stet).
+- **Who bears a difference.** Each award, settlement, cost and credit follows the table above, to the
+  cent. So a saving repays only what was paid for its own cause, and savings that were set aside never
+  pay for another cause unless they're released. Nobody gains by an overrun or loses by a saving. See
+  [routing_rules.stet](src/gmp/routing_rules.stet).
 - **Netting.** Neither the contractor nor a fund is left paying for a cause while savings from it are
   set aside. For unapproved scope, and for each risk that no savings fund covers, they bear just the
-  net overrun, and just the net saving is set aside, whatever the order of the entries. See
+  net overrun, and just the net saving is set aside, whatever the order of the entries. What a
+  release moves counts here as an overrun for its risk, and that amount does depend on the order. See
   [account_rules.stet](src/gmp/account_rules.stet).
+- **A transfer or a release.** It moves its amount or all that its source holds, whichever is less, and
+  its `shortfall` is the rest. It changes nothing in the statement but what funds would repay at
+  closeout. It never takes work that was dropped without approval.
+- **The closeout.** The funds repay the risks in the order that `Risk` lists them, each fund in its
+  turn, and leave unapproved scope and what's set aside alone. They repay exactly what the statement
+  forecast just before, and the owner pays for that out of the savings. In a closed job, even after a
+  reclassification, the contractor absorbs nothing for a risk while a fund that covers it has money,
+  the forecast is 0, and nothing is left to award or settle.
 - **The fee and the split.** The fee is the contract's rate on the ceiling before the fee, to the
   nearest cent. The contractor's share is its rate on the savings other than work dropped without
   approval, rounded down, and the owner has the rest. Entering unapproved scope never changes that
@@ -143,8 +153,9 @@ These are proved of the library, for every contract and every sequence of calls.
   cause from the start. Its `Revision` has the old and new causes and statements, and lists exactly
   the entries that are now borne differently, in order.
 - **What's accepted.** A contract's term, an award, a settlement or a cost is accepted just when its
-  name is allowed and its amount is within the limit. No name is entered twice. A refused call changes
-  nothing.
+  name is allowed, its amount is within the limit and the job isn't closed. So is a transfer between two
+  of the contract's funds, a release to one, and a closeout once everything is awarded and settled. No
+  entry follows a closeout, and no name is entered twice. A refused call changes nothing.
 - **No overflow.** No call on a `Contract` or an `Account` can overflow or otherwise panic, short of
   running out of memory. But a caller that makes a negative `Amount`, or a `Percent` outside 0 to 100,
   panics before the call, so test an outside number with `Amount.of` or `Percent.of`.
@@ -157,7 +168,8 @@ memory. Whether an entry's cause is the true one is up to whoever enters it.
 - Which credits, approvals and new causes are accepted, what's left of a subcontract after its
   credits, and which `Refusal` a call gets. A slow model checks these for an account, along with every
   statement, routing and revision. It draws jobs of 32 events, with up to four funds, rates to four
-  places and amounts up to the limit. Examples check a contract's refusals.
+  places and amounts up to the limit, and some go on to close. Examples check a contract's refusals.
+- That `Risk` lists the risks in the order given above.
 - The journal. On the same drawn jobs, it has to give the account that the library's calls give, or
   name the line that the library refuses. Drawn cases check line endings and bytes that aren't UTF-8,
   and examples check malformed lines.

@@ -86,8 +86,8 @@ A release may go to a fund that excludes its risk. What's released no longer off
 overruns. Work dropped without approval can't be released.
 
 Moved money takes the terms of the fund that it joins, and pays later costs as usual. It repays
-nobody until closeout, and a later saving still repays the fund that paid. In the funds table, "Moved" is the net of
-these entries, and "Drawn" leaves them out.
+nobody until closeout, and a later saving still repays the fund that paid. In the funds table, "Moved"
+is the net of these entries, and "Drawn" leaves them out.
 
 ## Closing the job
 

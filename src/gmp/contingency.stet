@@ -45,6 +45,15 @@ pub spec fn Fund.differs_only_in(self, risk: Risk, before: Fund) -> Bool {
     and every other: Risk { other == risk or @paid.get(other) == before.paid.get(other) }
 }
 
+// This fund has gained this much since `before`, and has neither paid nor been repaid.
+pub spec fn Fund.has_moved(self, before: Fund, amount: Usd) -> Bool {
+  @balance == before.balance + amount
+    and @moved == before.moved + amount
+    and @terms == before.terms
+    and @deposited == before.deposited
+    and @paid == before.paid
+}
+
 internal fn Fund.deposit(edit self, amount: Amount) {
   proved require @received() + amount <= max_turnover
 
@@ -94,6 +103,8 @@ internal fn draw(edit funds: List<Fund>, risk: Risk, cost: Amount) -> Amount {
   claim every at, fund in funds {
     if fund.terms.excludes.has(risk) { fund.balance == (old funds)[at].balance }
   }
+
+  claim every at, fund in funds { (old funds)[at].balance - fund.balance <= cost - result }
 
   // A cost never passes over a fund that could have paid it.
   claim if result > 0 {
@@ -145,12 +156,34 @@ internal fn repay(edit funds: List<Fund>, risk: Risk, credit: Amount) -> Amount 
   rest
 }
 
+// Moves an amount between two funds, or all that the first holds if that's less.
+internal fn transfer(edit funds: List<Fund>, asked: Amount, from: Size, to: Size) {
+  proved require from < funds.size, to < funds.size, from != to
+  proved require funds.sum(fund => fund.received()) + asked <= max_turnover
+
+  spec moved = min(asked, (old funds)[from].balance)
+  claim never panics
+  claim funds.size == (old funds).size
+  claim every at, fund in funds {
+    fund.has_moved((old funds)[at], if at == to { moved } else if at == from { -moved } else { 0 })
+  }
+
+  claim every at, fund in funds { at == from or fund.balance >= (old funds)[at].balance }
+  claim funds.sum(fund => fund.balance) == (old funds).sum(fund => fund.balance)
+  claim funds.sum(fund => fund.received()) <= (old funds).sum(fund => fund.received()) + asked
+
+  amount = min(asked, funds[from].balance)
+  funds[from].move(-amount)
+  funds[to].move(amount)
+}
+
 // Draws what the contractor is owed for each risk in turn, and returns the total that it's repaid.
 internal fn reconcile(edit funds: List<Fund>, edit owed: ByRisk) -> Amount {
   proved require owed.total() <= max_turnover
   claim never panics
   claim result == (old owed).total() - owed.total()
   claim funds.sum(fund => fund.balance) == (old funds).sum(fund => fund.balance) - result
+  claim funds.sum(fund => fund.received()) == (old funds).sum(fund => fund.received())
   claim have_only_paid(funds, old funds)
   claim every risk: Risk {
     is_booked(funds, old funds, risk, (old owed).get(risk) - owed.get(risk))
@@ -180,7 +213,10 @@ internal fn reconcile(edit funds: List<Fund>, edit owed: ByRisk) -> Amount {
     invariant if can_repay_nothing(old funds, old owed) { repaid == 0 }
 
     if owed.get(risk) == 0 { continue }
+    spec before = funds
     part = owed.get(risk) - draw(edit funds, risk, owed.get(risk))
+    prove is_booked(funds, before, risk, part)
+    prove every other: Risk { other == risk or is_booked(funds, before, other, 0) }
     owed.add(risk, -part)
     repaid += part
   }

@@ -193,11 +193,7 @@ fn Position.post(edit self, change: Change) {
         @set_aside_risks.add(risk, saving)
       }
     }
-    :transfer(asked, from, to) => {
-      moved = min(asked, @funds[from].balance)
-      @funds[from].move(-moved)
-      @funds[to].move(moved)
-    }
+    :transfer(asked, from, to) => contingency.transfer(edit @funds, asked, from, to)
     :release(asked, risk, to) => {
       moved = min(asked, @set_aside_risks.get(risk))
       @set_aside -= moved

@@ -2,8 +2,7 @@
 // entry in a Ledger, whose claims say that each position comes from the one before by `after`.
 import ./causes { Risk }
 import ./changes { Change }
-import ./contingency { Fund, has_had_its_turn, have_only_paid, is_booked }
-import ./money { Usd }
+import ./contingency { has_had_its_turn, have_only_paid, is_booked }
 import ./routing { Position, Routing }
 
 pub proof fn the_owner_alone_bears_approved_scope_and_allowances(before: Position, change: Change) {
@@ -128,14 +127,6 @@ pub proof fn the_rest_of_a_saving_goes_where_the_contract_says(
   }
 }
 
-// The fund has gained this much since `before`, and has neither paid nor been repaid.
-pub spec fn has_moved(fund: Fund, before: Fund, amount: Usd) -> Bool {
-  fund.balance == before.balance + amount
-    and fund.moved == before.moved + amount
-    and fund.deposited == before.deposited
-    and fund.paid == before.paid
-}
-
 pub proof fn a_transfer_moves_what_it_can(before: Position, change: Change) {
   require before.can_take(change)
 
@@ -146,7 +137,7 @@ pub proof fn a_transfer_moves_what_it_can(before: Position, change: Change) {
       and after.absorbed_risks == before.absorbed_risks
       and every at, fund in after.funds {
         gain = if at == to { moved } else if at == from { -moved } else { 0 }
-        has_moved(fund, before.funds[at], gain)
+        fund.has_moved(before.funds[at], gain)
       }
   }
 }
@@ -161,7 +152,7 @@ pub proof fn a_release_moves_what_it_can(before: Position, change: Change) {
       and after.set_aside_risks.get(risk) == before.set_aside_risks.get(risk) - moved
       and after.absorbed_risks == before.absorbed_risks
       and every at, fund in after.funds {
-        has_moved(fund, before.funds[at], if at == to { moved } else { 0 })
+        fund.has_moved(before.funds[at], if at == to { moved } else { 0 })
       }
   }
 }

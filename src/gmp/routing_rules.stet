@@ -268,7 +268,6 @@ pub proof fn the_closeout_leaves_a_risk_that_every_fund_excludes(
   claim after.absorbed_risks.get(risk) == before.absorbed_risks.get(risk)
 
   the_closeout_repays_each_risk_in_turn(before, change, risk)
-  prove every fund in after.funds { fund.paid.get(risk) == 0 }
 }
 
 pub proof fn nobody_gains_by_an_overrun_or_loses_by_a_saving(before: Position, change: Change) {

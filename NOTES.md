@@ -1,12 +1,16 @@
 # Notes
 
 ## Open questions for the owner
-None.
+- What should happen when a cost names a fund that excludes its cause? The ticket has the named fund
+  pay first, but rule 3 forbids that here, so rule 3 wins. The cost is accepted, that fund pays
+  nothing, and the others pay in their listed order. The report doesn't flag it, so the balances can
+  differ from a signed request. The cost keeps the name, which counts again if it's reclassified to a
+  risk that the fund covers. Would you rather have such a cost, or such a new cause, refused?
 
 ## Rules that must always hold
 1. The ceiling moves only for approved scope changes and settled allowances.
 2. No contingency fund goes below zero.
-3. No contingency fund pays for a cause that it excludes.
+3. No contingency fund pays for a cause that it excludes, even if the cost names that fund.
 4. Owner payments and costs absorbed by the contractor account for every cent spent.
 5. The owner never pays more than the ceiling, and the two shares add up to the savings.
 6. After a cause is reclassified, the account is as if that cause had been entered from the start.
@@ -23,6 +27,8 @@ None.
 13. Entering a transfer or a release never changes the ceiling, what's absorbed, the savings or either
     share.
 14. Closing repays exactly the amount forecast just before it, and never moves the ceiling or the fee.
+15. A journal in which no cost names a fund gives exactly the report that it gave before costs could.
+16. Naming a fund never moves the ceiling or the fee.
 
 ## Other rules
 - The fee is rounded once, on the total, to the nearest cent, and a half goes up.
@@ -32,6 +38,8 @@ None.
 - Budget lines, allowances, costs, credits, transfers, releases and the closeout share one set of
   names, in which case matters. Funds have a set of their own.
 - An entry keeps its place when it's reclassified or approved. To withdraw an approval, reclassify it.
+- A cost's fund has to be one of the contract's, even while the cost is a scope change. No event
+  changes or removes it. To correct it, edit the cost's line in the journal.
 - A transfer, a release or a closeout can't be approved or reclassified. It keeps its place in a
   replay, and a transfer or a release asks again for its whole amount.
 - A transfer or a release is never refused because its source holds too little, or nothing.

@@ -54,3 +54,17 @@ test "a user can move contingency and close the job, and read each figure" {
   expect job.ledger.is_closed() and (general.moved, general.drawn()) == (50, 50)
   expect job.add_cost("late", 1, :approved_scope) fails Refusal.job_closed
 }
+
+test "a user can name a cost's fund, and read it back from the entry" {
+  var terms = signed()
+  terms.add_fund(FundTerms { name: "spare", amount: 50 })
+
+  var job = Account(terms)
+  expect job.add_cost("sign", 70, :unapproved_scope, from: "h") fails Refusal.no_such_fund("h")
+  job.add_cost("sign", 70, :unapproved_scope, from: "spare")
+  job.add_cost("storm", 10, :risk(:weather))
+  _ = job.approve("sign")
+  expect job.reclassify("sign", :risk(:design_gap)).rerouted[0].after.funds == [20, 50]
+  expect job.ledger.changes.map(entry => entry.fund) == [1, none]
+  expect job.ledger.changes[0].fund is some(at) and job.contract.funds[at].name == "spare"
+}

@@ -123,17 +123,24 @@ pub fn Account.settle(edit self, name: Str, price: Amount) fails Refusal {
   _ = @unsettled.swap_remove(name)
 }
 
-// Enters a cost that the budget has no line for.
-pub fn Account.add_cost(edit self, name: Str, amount: Amount, cause: Cause) fails Refusal {
-  claim succeeds == (old self).can_add(name, amount)
+// Enters a cost that the budget has no line for. If it names a fund, that one pays ahead of the
+// others whenever the cost's cause is a risk that it covers.
+pub fn Account.add_cost(edit self, name: Str, amount: Amount, cause: Cause, from: Str? = none)
+    fails Refusal {
+  claim succeeds
+    == ((old self).can_add(name, amount) and if from is some(named) { @has_fund(named) })
   claim if succeeds {
-    @ledger.changes
-      == old @ledger.changes + [Change { name, budgeted: 0, spent: amount, reason: :cause(cause) }]
+    @ledger.changes.last() is some(entry)
+      and @ledger.changes == old @ledger.changes + [entry]
+      and entry
+        == Change { name, budgeted: 0, spent: amount, reason: :cause(cause), fund: entry.fund }
+      and if entry.fund is some(at) { from == @contract.funds[at].name } else { from is none }
   }
 
   @check_open()
   if @is_taken(name) { fail Refusal.name_taken(name) }
-  @ledger.post(Change { name, budgeted: 0, spent: amount, reason: :cause(cause) })
+  fund = from.map(named => @contract.find_fund(named))
+  @ledger.post(Change { name, budgeted: 0, spent: amount, reason: :cause(cause), fund })
 }
 
 // Takes an amount off an awarded subcontract, as for work that's deleted or done more cheaply.

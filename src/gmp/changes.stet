@@ -7,6 +7,7 @@ pub data Change {
   budgeted: Amount,  // the budget line or allowance that this replaces, or 0
   spent: Usd,        // negative for a credit
   reason: Reason,
+  fund: Size? = none,  // the fund that a cost names, by its place in the contract
 }
 
 // A fund is given by its place in the contract. What's asked is kept, and not what moved, since a
@@ -36,6 +37,9 @@ pub spec fn Change.turnover(self) -> Usd { max(@spent, -@spent) + @asked() }
 
 // Whether a job with this many funds could have the change.
 pub fn Change.is_well_formed(self, fund_count: Size) -> Bool {
+  is_cost = @reason is :cause(_) and @budgeted == 0 and @spent >= 0
+  if @fund is some(at) { return is_cost and at < fund_count }
+
   is_unpriced = @budgeted == 0 and @spent == 0
   match @reason {
     :settled_allowance | :cause(_) => true

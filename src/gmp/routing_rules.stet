@@ -56,7 +56,7 @@ pub proof fn funds_pay_for_a_risk_in_order(before: Position, change: Change, ris
   }
 
   claim every at, fund in after.funds {
-    if fund.balance < before.funds[at].balance {
+    if fund.balance < before.funds[at].balance and change.fund != at {
       every earlier in 0..at {
         after.funds[earlier].terms.excludes.has(risk) or after.funds[earlier].balance == 0
       }

@@ -30,6 +30,7 @@ they happened. A name is one word. A word that begins with `#` starts a comment.
 | `award steel 930,000 escalation` | A budget line's subcontract. With no cause, it's `buyout` |
 | `settle stone 172,500` | An allowance's real price |
 | `cost generator 64,000.50 unapproved_scope` | A later cost |
+| `cost clash 6,000 design_gap from general` | A later cost that names the fund to pay it first |
 | `credit no-canopy 25,000 approved_scope from steel` | An amount taken off an awarded subcontract |
 | `transfer top-up 20,000 from design to general` | Moves money between two different funds |
 | `release spare 30,000 from buyout to general` | Moves savings that are set aside from a risk into a fund |
@@ -52,8 +53,8 @@ The ceiling is the budget, allowances and contingency, moved as above, plus the 
 The savings are what's left in the funds, and what's still set aside. In an entry's routing, the
 savings part is negative for what it sets aside, and positive for what it uses.
 
-Funds pay in the order that they're listed, so list narrow funds first. Otherwise a general fund can
-run out while a narrower one is still full.
+Unless a cost names one, funds pay in the order that they're listed, so list narrow funds first.
+Otherwise a general fund can run out while a narrower one is still full.
 
 A saving never repays another risk. What's left after it repays its own reaches another risk's later
 costs only through the savings fund or a release. So a job can end with both absorbed costs and shared savings.
@@ -75,6 +76,19 @@ second takes the budget line off the ceiling:
     award steel 1,000
     credit over 100 buyout from steel             # contractor -100.00
     credit cancel 900 approved_scope from steel   # ceiling -900.00
+
+## Naming a fund
+
+A cost that ends with `from FUND` draws on that fund ahead of the others, as far as its balance goes.
+Savings set aside from the cost's own risk still come first. The other funds pay the rest in their
+listed order, and the contractor absorbs what's left. A named fund that holds too little is no reason
+to refuse the cost, and its row isn't marked "short". A fund that excludes the cost's risk pays
+nothing, even if it's named. A fund that the contract doesn't have is refused, and an award, a
+settlement or a credit can't name one.
+
+The cost keeps its fund through every approval, reclassification and replay, but the name has no effect
+while the cost is a scope change. It affects only that cost's draw. Later savings, the closeout, its
+forecast and "Borne by" all go by the listed order.
 
 ## Moving contingency
 
@@ -113,6 +127,8 @@ Draw up a `Contract`, open an `Account` on it, and call `award`, `settle`, `add_
 `transfer`, `release`, `close`, `approve`, `reclassify` and `statement`. A call that's turned down
 fails with a `Refusal`. The account's `ledger` gives each entry's `routing` and `shortfall`, and whether
 the job `is_closed`. Its `position()` has the funds, each with `moved` and `drawn()`.
+To name a cost's fund, call `add_cost(name, amount, cause, from: "general")`. Its entry in
+`ledger.changes` then has that fund's place in `contract.funds` as its `fund`, which is otherwise none.
 [examples/library.stet](examples/library.stet) is a short program to start from, once its import has
 your scope.
 

@@ -20,7 +20,7 @@ table Verb   | is_term: Bool | operands: Str {
   savings    | true          | "to FUND"
   award      | false         | "BUDGET_LINE PRICE [CAUSE]"
   settle     | false         | "ALLOWANCE PRICE"
-  cost       | false         | "NAME AMOUNT CAUSE"
+  cost       | false         | "NAME AMOUNT CAUSE [from FUND]"
   credit     | false         | "NAME AMOUNT CAUSE from BUDGET_LINE"
   transfer   | false         | "NAME AMOUNT from FUND to FUND"
   release    | false         | "NAME AMOUNT from RISK to FUND"
@@ -106,6 +106,8 @@ fn Job.enter(edit self, line: [Str]) {
     ["settle", name, price] => @account.settle(name, words.amount(price))
     ["cost", name, amount, cause] =>
       @account.add_cost(name, words.amount(amount), words.cause(cause))
+    ["cost", name, amount, cause, "from", fund] =>
+      @account.add_cost(name, words.amount(amount), words.cause(cause), fund)
     ["credit", name, amount, cause, "from", subcontract] => {
       @account.add_credit(name, words.amount(amount), words.cause(cause), subcontract)
     }

@@ -64,7 +64,7 @@ fn complaint(lines: Str) -> Text {
 }
 
 test "a mistake is reported with its line" {
-  expect complaint("cost rock 5") == "8: expected: cost NAME AMOUNT CAUSE"
+  expect complaint("cost rock 5") == "8: expected: cost NAME AMOUNT CAUSE [from FUND]"
   expect complaint("fund more 5 excludes") == "8: expected: fund NAME AMOUNT [excludes RISK...]"
   expect complaint("fund more 5 excludes rian").starts_with("8: rian isn't one of buyout, ")
   expect complaint("pay rock 5").starts_with("8: pay isn't one of contract, budget, ")
@@ -120,6 +120,17 @@ test "a release needs a name of its own, a risk and a fund, and has no cause" {
   expect complaint("release r 5 to spare") == "8: expected: release NAME AMOUNT from RISK to FUND"
   expect complaint("release r 5 from weather to spare\nreclassify r weather")
     == "9: r only moves money, so it has no cause to change"
+}
+
+test "only a cost may name a fund" {
+  expect complaint("settle stone 5 from spare") == "8: expected: settle ALLOWANCE PRICE"
+  expect complaint("award steel 5 from spare") == "8: expected: award BUDGET_LINE PRICE [CAUSE]"
+  expect complaint("award steel 800\ncredit c 5 weather from spare")
+    == "9: no subcontract has been awarded for spare"
+  expect complaint("award steel 800\ncredit c 5 weather from steel from spare")
+    == "9: expected: credit NAME AMOUNT CAUSE from BUDGET_LINE"
+  expect complaint("cost c 5 rework\nreclassify c weather from spare")
+    == "9: expected: reclassify NAME CAUSE"
 }
 
 test "a journal gives the job that the library's calls give" (draw: Draw, style: Style) {

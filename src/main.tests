@@ -90,6 +90,21 @@ test "a closed job refuses every new entry, and a cause for a move" with scenari
   })
 }
 
+test "a cost may name just one fund, which the contract has, and an award may not" with scenarios {
+  terms = "budget steel 900\nfund a 10\nfund b 10\n"
+  usage = "expected: cost NAME AMOUNT CAUSE [from FUND]"
+  with_tool(() => {
+    expect_refusal(terms + "cost x 5 weather from h", "there's no fund named h")
+    expect_refusal(terms + "cost x 5 weather from steel", "there's no fund named steel")
+    expect_refusal(terms + "cost x 5 weather from", usage)
+    expect_refusal(terms + "cost x 5 weather from a b", usage)
+    expect_refusal(
+      terms + "award steel 905 buyout from a",
+      "expected: award BUDGET_LINE PRICE [CAUSE]",
+    )
+  })
+}
+
 type StrayByte = u8 where it >= 0x80
 
 test "a byte that isn't UTF-8 is reported with its line, wherever it is" (

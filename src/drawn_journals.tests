@@ -69,7 +69,9 @@ fn event_line(event: Event, style: Style) -> Text {
     :award(name, price, none) => "award {name} {spelled(price, style)}"
     :award(name, price, some(why)) => "award {name} {spelled(price, style)} {word_for(why)}"
     :settle(name, price) => "settle {name} {spelled(price, style)}"
-    :cost(name, amount, why) => "cost {name} {spelled(amount, style)} {word_for(why)}"
+    :cost(name, amount, why, none) => "cost {name} {spelled(amount, style)} {word_for(why)}"
+    :cost(name, amount, why, some(fund)) =>
+      "cost {name} {spelled(amount, style)} {word_for(why)} from {fund}"
     :credit(name, amount, why, line) =>
       "credit {name} {spelled(amount, style)} {word_for(why)} from {line}"
     :transfer(name, amount, from, to) =>

@@ -19,7 +19,7 @@ pub data Terms {
 pub type Event =
   | award(Text, Amount, Cause?)
   | settle(Text, Amount)
-  | cost(Text, Amount, Cause)
+  | cost(Text, Amount, Cause, Text?)
   | credit(Text, Amount, Cause, Text)
   | transfer(Text, Amount, Text, Text)
   | release(Text, Amount, Risk, Text)
@@ -63,6 +63,7 @@ type Step =
   | award(Slot, Units, FewCauses?)
   | settle(Slot, Units)
   | cost(Units, FewCauses)
+  | cost_from(Units, FewCauses, Slot)
   | credit(u8, Units, FewCauses)
   | transfer(Units, Slot, Slot)
   | release(Units, FewRisks, Slot)
@@ -71,7 +72,17 @@ type Step =
   | reclassify(u8, FewCauses)
   | misnamed(Verb, u8, u8, Units)
 
-type Verb = award | settle | cost | credit | transfer | release | close | approve | reclassify
+type Verb =
+  | award
+  | settle
+  | cost
+  | cost_from
+  | credit
+  | transfer
+  | release
+  | close
+  | approve
+  | reclassify
 
 fn Draw.amount(self, units: Int) -> Amount { Usd.units(units * @unit.cents) }
 
@@ -136,7 +147,8 @@ pub fn Draw.events(self) -> List<Event> {
     event: Event = match step {
       :award(slot, units, why) => :award("line{slot}", @amount(units), why.map(few => @cause(few)))
       :settle(slot, units) => :settle("item{slot}", @amount(units))
-      :cost(units, why) => :cost("cost{at}", @amount(units), @cause(why))
+      :cost(units, why) => :cost("cost{at}", @amount(units), @cause(why), none)
+      :cost_from(units, why, from) => :cost("cost{at}", @amount(units), @cause(why), @fund(from))
       :credit(pick, units, why) =>
         :credit("credit{at}", @amount(units / 2), @cause(why), one_of(awards, pick))
       :transfer(units, from, to) => :transfer("move{at}", @amount(units), @fund(from), @fund(to))
@@ -167,7 +179,8 @@ fn any_event(verb: Verb, name: Text, amount: Amount, other: Text) -> Event {
   match verb {
     :award => :award(name, amount, none)
     :settle => :settle(name, amount)
-    :cost => :cost(name, amount, :unapproved_scope)
+    :cost => :cost(name, amount, :unapproved_scope, none)
+    :cost_from => :cost(name, amount, :unapproved_scope, other)
     :credit => :credit(name, amount, :approved_scope, other)
     :transfer => :transfer(name, amount, "pot1", other)
     :release => :release(name, amount, :buyout, other)
@@ -179,7 +192,7 @@ fn any_event(verb: Verb, name: Text, amount: Amount, other: Text) -> Event {
 
 pub fn Event.name(self) -> Text {
   match self {
-    :award(name, _, _) | :settle(name, _) | :cost(name, _, _) | :credit(name, _, _, _) => name
+    :award(name, _, _) | :settle(name, _) | :cost(name, _, _, _) | :credit(name, _, _, _) => name
     :transfer(name, _, _, _) | :release(name, _, _, _) | :close(name) => name
     :approve(name) | :reclassify(name, _) => name
   }
@@ -190,7 +203,7 @@ pub fn Event.cause(self) -> Cause? {
   match self {
     :award(_, _, cause) => cause else :risk(:buyout)
     :settle(_, _) | :transfer(_, _, _, _) | :release(_, _, _, _) | :close(_) => none
-    :cost(_, _, cause) | :credit(_, _, cause, _) | :reclassify(_, cause) => cause
+    :cost(_, _, cause, _) | :credit(_, _, cause, _) | :reclassify(_, cause) => cause
     :approve(_) => :approved_scope
   }
 }
@@ -209,7 +222,8 @@ pub fn enter(edit job: Account, event: Event) -> Revision? {
     :award(name, price, none) => job.award(name, price)
     :award(name, price, some(cause)) => job.award(name, price, cause)
     :settle(name, price) => job.settle(name, price)
-    :cost(name, amount, cause) => job.add_cost(name, amount, cause)
+    :cost(name, amount, cause, none) => job.add_cost(name, amount, cause)
+    :cost(name, amount, cause, some(fund)) => job.add_cost(name, amount, cause, fund)
     :credit(name, amount, cause, subcontract) => job.add_credit(name, amount, cause, subcontract)
     :transfer(name, amount, from, to) => job.transfer(name, amount, from, to)
     :release(name, amount, from, to) => job.release(name, amount, from, to)

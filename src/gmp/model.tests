@@ -17,6 +17,7 @@ data Entry {
   spent: Int = 0,
   cause: Cause? = none,
   subcontract: Text? = none,
+  named_fund: Text? = none,
   move: Move? = none,
   is_closeout: Bool = false,
 }
@@ -43,6 +44,7 @@ fn queue_for(
   earlier: [Payment],
   cause: Cause?,
   is_saving: Bool,
+  named_fund: Text?,
 ) -> List<(Payer, Int?)> {
   own = earlier.filter(payment => payment.cause == cause)
   saved = -paid_by(own, :set_aside)
@@ -71,7 +73,8 @@ fn queue_for(
     queue.push((:set_aside, none))
   } else {
     queue.push((:set_aside, saved))
-    for fund in terms.funds {
+    others = terms.funds.filter(fund => named_fund != fund.name)
+    for fund in terms.funds.filter(fund => named_fund == fund.name) + others {
       if fund.excludes.has(risk) { continue }
       queue.push((:fund(fund.name), balance_of(terms, earlier, :fund(fund.name))))
     }
@@ -124,7 +127,7 @@ fn payments_for(terms: Terms, entries: [Entry]) -> List<Payment> {
     }
 
     var rest = entry.spent - entry.budgeted
-    for (payer, limit) in queue_for(terms, payments, entry.cause, rest < 0) {
+    for (payer, limit) in queue_for(terms, payments, entry.cause, rest < 0, entry.named_fund) {
       cents = rest.sign() * min(rest.abs(), limit else rest.abs())
       if cents == 0 { continue }
       kind: Kind = if cents < 0 and limit is none { :surplus } else { :draw }
@@ -236,9 +239,10 @@ fn Model.entries_after(self, event: Event) -> List<Entry> {
       if @find(name) is not none { fail Refusal.already_settled(name) }
       entries.push(Entry { name, budgeted: item.amount.units, spent: price.units, cause })
     }
-    :cost(_, amount, _) => {
+    :cost(_, amount, _, named_fund) => {
       @require_new(name)
-      entries.push(Entry { name, spent: amount.units, cause })
+      if named_fund is some(fund) { _ = @fund(fund) }
+      entries.push(Entry { name, spent: amount.units, cause, named_fund })
     }
     :credit(_, amount, _, subcontract) => {
       @require_new(name)
@@ -353,7 +357,7 @@ test "a closeout with too little money agrees with the model" (
 
   var events = List<Event>()
   for at, risk in Risk.all {
-    events.push(:cost(risk.name, Usd.units(costs[at]), :risk(risk)))
+    events.push(:cost(risk.name, Usd.units(costs[at]), :risk(risk), none))
   }
 
   events.push(:award("line", 0, none))
@@ -378,6 +382,7 @@ fn expect_agreement(terms: Terms, events: [Event]) {
     for at, entry in model.entries {
       expect job.ledger.routing(at) == model.routing(entry.name)
       expect job.ledger.shortfall(at).units == model.shortfall(entry)
+      expect job.ledger.changes[at].fund.map(place => terms.funds[place].name) == entry.named_fund
     }
 
     draws = model.payments.filter(payment => payment.kind is :draw)

@@ -88,6 +88,18 @@ pub proof fn a_risk_is_netted_over_the_job(job: Account, count: Size, risk: Risk
   }
 }
 
+// The two jobs differ only in which funds their costs name, if any.
+pub proof fn naming_funds_never_moves_the_ceiling_or_the_fee(job: Account, other: Account) {
+  require identical(job.contract, other.contract)
+  require job.ledger.changes.size == other.ledger.changes.size
+  require every at, change in job.ledger.changes {
+    other.ledger.changes[at] == Change { ..change, fund: other.ledger.changes[at].fund }
+  }
+
+  claim job.statement().ceiling == other.statement().ceiling
+  claim job.statement().fee == other.statement().fee
+}
+
 // This holds of every closed account, and so after a reclassification too.
 pub proof fn a_closed_job_leaves_nothing_that_a_fund_could_repay(job: Account) {
   require job.ledger.is_closed()

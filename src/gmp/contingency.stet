@@ -85,10 +85,8 @@ fn Fund.recover(edit self, risk: Risk, credit: Amount) -> Amount {
   credit - part
 }
 
-// Draws a cost from the named fund, and then from the others, first to last. Returns what none of
-// them could pay. A fund that excludes the risk pays nothing, even if it's named.
-internal fn draw(edit funds: List<Fund>, risk: Risk, cost: Amount, named: Size? = none) -> Amount {
-  proved require if named is some(at) { at < funds.size }
+// Draws a cost from the funds, first to last, and returns what none of them could pay.
+internal fn draw(edit funds: List<Fund>, risk: Risk, cost: Amount) -> Amount {
   claim result <= cost
   claim result == max(
     cost - (old funds).sum(fund => if fund.terms.excludes.has(risk) { 0 } else { fund.balance }),
@@ -113,12 +111,8 @@ internal fn draw(edit funds: List<Fund>, risk: Risk, cost: Amount, named: Size? 
     every fund in funds { fund.terms.excludes.has(risk) or fund.balance == 0 }
   }
 
-  claim if named is some(at) {
-    (old funds)[at].balance - funds[at].balance == min(cost, (old funds)[at].available(risk))
-  }
-
   claim every at, fund in funds {
-    if fund.balance < (old funds)[at].balance and named != at {
+    if fund.balance < (old funds)[at].balance {
       every earlier in 0..at {
         funds[earlier].terms.excludes.has(risk) or funds[earlier].balance == 0
       }
@@ -128,9 +122,27 @@ internal fn draw(edit funds: List<Fund>, risk: Risk, cost: Amount, named: Size? 
   claim every at, fund in funds { fund.differs_only_in(risk, (old funds)[at]) }
 
   var rest = cost
-  if named is some(at) { rest = funds[at].pay(risk, rest) }
   for edit fund in funds { rest = fund.pay(risk, rest) }
   rest
+}
+
+// Draws a cost from the fund that it names, if any, and then as usual. A fund that excludes the
+// risk pays nothing, even if it's named.
+internal fn draw_named_first(
+  edit funds: List<Fund>,
+  risk: Risk,
+  cost: Amount,
+  named: Size?,
+) -> Amount {
+  proved require if named is some(at) { at < funds.size }
+  claim result <= cost
+  claim funds.sum(fund => fund.balance) == (old funds).sum(fund => fund.balance) - (cost - result)
+  claim funds.sum(fund => fund.paid.get(risk))
+    == (old funds).sum(fund => fund.paid.get(risk)) + (cost - result)
+  claim have_only_paid(funds, old funds)
+
+  rest = if named is some(at) { funds[at].pay(risk, cost) } else { cost }
+  draw(edit funds, risk, rest)
 }
 
 // Undoes a risk's draws, last fund first, and returns the part of the credit that's left over.

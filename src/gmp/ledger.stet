@@ -4,6 +4,7 @@ import ./changes { Change }
 import ./money { Usd, max_turnover }
 import ./refusals { Refusal }
 import ./routing { Position, Routing }
+import ./routing_rules
 
 pub type Ledger {
   pub readonly changes: List<Change>,
@@ -71,6 +72,8 @@ pub fn Ledger.shortfall(self, at: Size) -> Usd {
     else => 0
   }
 
+  proof routing_rules.a_transfer_moves_what_it_can(@positions[at], @changes[at])
+  proof routing_rules.a_release_moves_what_it_can(@positions[at], @changes[at])
   match @changes[at].reason {
     :transfer(asked, _, to) | :release(asked, _, to) => asked + @routing(at).funds[to]
     else => 0

@@ -178,7 +178,7 @@ fn Position.post(edit self, change: Change) {
       used = min(difference, @set_aside_risks.get(risk))
       @set_aside -= used
       @set_aside_risks.add(risk, -used)
-      absorbed = contingency.draw(edit @funds, risk, difference - used, change.fund)
+      absorbed = contingency.draw_named_first(edit @funds, risk, difference - used, change.fund)
       @absorbed_risks.add(risk, absorbed)
     }
     // The contractor is the last to pay for a risk, and so the first to be repaid.

@@ -46,6 +46,17 @@ pub proof fn an_overrun_first_uses_its_own_savings(before: Position, change: Cha
     and after.set_aside_risks.get(risk) == before.set_aside_risks.get(risk) - used
 }
 
+pub proof fn a_named_fund_pays_first(before: Position, change: Change, risk: Risk, at: Size) {
+  require before.can_take(change)
+  require change.reason == :cause(:risk(risk)), change.fund == at
+
+  spec after = before.after(change)
+  spec fund = before.funds[at]
+  spec rest = max(change.spent - before.set_aside_risks.get(risk), 0)
+  claim fund.balance - after.funds[at].balance
+    == if fund.terms.excludes.has(risk) { 0 } else { min(rest, fund.balance) }
+}
+
 pub proof fn funds_pay_for_a_risk_in_order(before: Position, change: Change, risk: Risk) {
   require before.can_take(change)
   require change.reason == :cause(:risk(risk)), change.spent >= change.budgeted

@@ -128,6 +128,17 @@ pub proof fn unapproved_scope_leaves_the_contractors_share(
   }
 }
 
+// Only the forecast may differ, since the money that's left may be in funds that cover other risks.
+pub proof fn a_name_only_chooses_among_the_funds(position: Position, change: Change, rates: Rates) {
+  require position.cost_ceiling() >= 0, position.can_take(change)
+  require change.fund is not none
+  claim if Statement(position.after(Change { ..change, fund: none }), rates) returns unnamed {
+    if Statement(position.after(change), rates) returns named {
+      named == Statement { ..unnamed, repayable: named.repayable }
+    }
+  }
+}
+
 // Only the forecast may change, since the money may now be in a fund that covers other risks.
 pub proof fn moving_money_leaves_the_statement(position: Position, change: Change, rates: Rates) {
   require position.cost_ceiling() >= 0, position.can_take(change)

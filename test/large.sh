@@ -1,6 +1,7 @@
 #!/bin/sh
 # Runs a job of 100,000 costs through the built program, with 50,000 approvals and one
-# reclassification that replays all of them. Then it closes a job of 25,000 of each kind of move.
+# reclassification that replays all of them. Then it closes a job of 25,000 of each kind of move,
+# and replays 100,000 costs that name their fund.
 set -eu
 
 awk 'BEGIN {
@@ -42,3 +43,17 @@ grep -Eq '^final .* general fund 45,000\.00; contractor -45,000\.00$' out
 grep -Eq '^  Absorbed by the contractor +15,000\.00$' out
 grep -Eq '^Final savings +0\.00$' out
 test "$(grep -Fc 'nobody (1.00 short)' out)" = 5000
+
+awk 'BEGIN {
+  print "contract fee 10% contractor_share 25%"
+  print "fund design 100,000"
+  print "fund general 60,000"
+  print "cost rock 60,000 site_condition from general"
+  for (i = 0; i < 100000; i++) print "cost clash" i " 1 design_gap from general"
+  print "reclassify rock approved_scope"
+}' > job
+
+"$PROGRAM" job > out
+grep -Eq '^design .* 40,000\.00 +60,000\.00$' out
+grep -Eq '^general .* 60,000\.00 +0\.00$' out
+test "$(grep -Ec 'now +general fund 1\.00$' out)" = 60000

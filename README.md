@@ -47,7 +47,7 @@ The *risks* are `buyout`, `design_gap`, `site_condition`, `weather`, `escalation
 |-|-|-|
 | `approved_scope`, or a settled allowance | The ceiling rises | The ceiling falls |
 | `unapproved_scope` | It first uses what's still set aside from unapproved scope, and the contractor absorbs the rest | It repays what the contractor absorbed for unapproved scope, and the rest is set aside |
-| A risk | It first uses what's still set aside from that risk. Then the funds pay in order, and the contractor absorbs the rest | It repays what the contractor, and then the funds from last to first, paid for that risk. The rest tops up the savings fund if that fund covers the risk, or else is set aside for that risk |
+| A risk | It first uses what's still set aside from that risk. Then any fund that it names pays, then the others in order, and the contractor absorbs the rest | It repays what the contractor, and then the funds from last to first, paid for that risk. The rest tops up the savings fund if that fund covers the risk, or else is set aside for that risk |
 
 The ceiling is the budget, allowances and contingency, moved as above, plus the fee on that total.
 The savings are what's left in the funds, and what's still set aside. In an entry's routing, the
@@ -147,6 +147,11 @@ These are proved of the library, for every contract and every sequence of calls.
   cent. So a saving repays only what was paid for its own cause, and savings that were set aside never
   pay for another cause unless they're released. Nobody gains by an overrun or loses by a saving. See
   [routing_rules.stet](src/gmp/routing_rules.stet).
+- **Naming a fund.** After the risk's own savings, the named fund pays as far as its balance goes, or
+  nothing if it excludes the risk. The entry keeps its fund through every new cause. Entering a cost
+  with a fund gives the same statement as entering it without, but for what funds would repay at
+  closeout. Later entries may be borne differently, but two accounts whose entries differ only in the
+  funds that they name have the same ceiling and fee.
 - **Netting.** Neither the contractor nor a fund is left paying for a cause while savings from it are
   set aside. For unapproved scope, and for each risk that no savings fund covers, they bear just the
   net overrun, and just the net saving is set aside, whatever the order of the entries. What a
@@ -169,9 +174,10 @@ These are proved of the library, for every contract and every sequence of calls.
   cause from the start. Its `Revision` has the old and new causes and statements, and lists exactly
   the entries that are now borne differently, in order.
 - **What's accepted.** A contract's term, an award, a settlement or a cost is accepted just when its
-  name is allowed, its amount is within the limit and the job isn't closed. So is a transfer between two
-  of the contract's funds, a release to one, and a closeout once everything is awarded and settled. No
-  entry follows a closeout, and no name is entered twice. A refused call changes nothing.
+  name is allowed, its amount is within the limit and the job isn't closed. So is a cost that names one
+  of the contract's funds, a transfer between two, a release to one, and a closeout once everything is
+  awarded and settled. No entry follows a closeout, and no name is entered twice. A refused call changes
+  nothing.
 - **No overflow.** No call on a `Contract` or an `Account` can overflow or otherwise panic, short of
   running out of memory. But a caller that makes a negative `Amount`, or a `Percent` outside 0 to 100,
   panics before the call, so test an outside number with `Amount.of` or `Percent.of`.
@@ -192,6 +198,8 @@ memory. Whether an entry's cause is the true one is up to whoever enters it.
 - The report. On those jobs, each figure that the command prints has to be the library's, under the
   right label, and the printed parts have to add up to their totals. Examples check the layout and the
   exit codes.
+- That a journal in which no cost names a fund gives the report that it gave before costs could. The
+  example and the earlier worked cases check that.
 - That another project can add the library and call it.
 
 **Checked at run time:** the command's own arithmetic and indexes, and the `require` lines of the

@@ -139,23 +139,25 @@ These are proved of the library, for every contract and every sequence of calls.
 - **The ceiling.** Before the fee, it's the signed total plus the differences of approved scope
   changes and settled allowances. No other entry moves the ceiling or the fee.
 - **The funds.** None goes below zero, or pays for a risk that it excludes, or for scope or an
-  allowance. They keep the contract's terms and order, and only the one that it names receives
-  savings without a release.
+  allowance. They keep the contract's terms and order. A saving may repay any of them, but tops up only
+  the contract's savings fund.
 - **Every cent.** What the owner pays and what the contractor absorbs add up to every cent entered as
   spent, and neither is negative. The parts of each entry's routing add up to its difference.
 - **Who bears a difference.** Each award, settlement, cost and credit follows the table above, to the
   cent. So a saving repays only what was paid for its own cause, and savings that were set aside never
-  pay for another cause unless they're released. Nobody gains by an overrun or loses by a saving. See
+  pay for another cause unless they're released. An overrun repays nobody, and a saving charges nobody.
+  The fee is apart from this: it rises and falls with the ceiling. See
   [routing_rules.stet](src/gmp/routing_rules.stet).
 - **Naming a fund.** After the risk's own savings, the named fund pays as far as its balance goes, or
-  nothing if it excludes the risk. The entry keeps its fund through every new cause. Entering a cost
-  with a fund gives the same statement as entering it without, but for what funds would repay at
-  closeout. Later entries may be borne differently, but two accounts whose entries differ only in the
-  funds that they name have the same ceiling and fee.
+  nothing if it excludes the risk. The entry keeps its fund through every new cause. Naming a fund never
+  moves the ceiling or the fee. When the cost is entered, the only figure in the statement that the name
+  can change is what funds would repay at closeout. But later entries may be borne differently, so in
+  the end it can change what the contractor absorbs, the savings and the owner's final price.
 - **Netting.** Neither the contractor nor a fund is left paying for a cause while savings from it are
-  set aside. For unapproved scope, and for each risk that no savings fund covers, they bear just the
-  net overrun, and just the net saving is set aside, whatever the order of the entries. What a
-  release moves counts here as an overrun for its risk, and that amount does depend on the order. See
+  set aside. For unapproved scope, and for each risk that no savings fund covers, the contractor and
+  the funds together bear just the net overrun, and just the net saving is set aside. What a release
+  moves counts here as an overrun for its risk. The order of the entries can change how much a release
+  moves, and how much of a risk falls on the contractor and not on a fund. See
   [account_rules.stet](src/gmp/account_rules.stet).
 - **A transfer or a release.** It moves its amount or all that its source holds, whichever is less, and
   its `shortfall` is the rest. It changes nothing in the statement but what funds would repay at
@@ -173,11 +175,13 @@ These are proved of the library, for every contract and every sequence of calls.
 - **A reclassification or an approval.** Afterward, every balance is what it would have been with that
   cause from the start. Its `Revision` has the old and new causes and statements, and lists exactly
   the entries that are now borne differently, in order.
-- **What's accepted.** A contract's term, an award, a settlement or a cost is accepted just when its
-  name is allowed, its amount is within the limit and the job isn't closed. So is a cost that names one
-  of the contract's funds, a transfer between two, a release to one, and a closeout once everything is
-  awarded and settled. No entry follows a closeout, and no name is entered twice. A refused call changes
-  nothing.
+- **What's accepted.** A refused call changes nothing. A contract's term or an entry is refused in the
+  cases below, and only a credit can be refused in any other.
+  - The job is closed, or all the amounts together would be over 10^16 dollars.
+  - Its name is taken, or it names a fund that the contract doesn't have.
+  - It awards or settles something that the contract doesn't have, or does so a second time.
+  - It names a second savings fund, or transfers from a fund to itself.
+  - It closes the job before everything is awarded and settled.
 - **No overflow.** No call on a `Contract` or an `Account` can overflow or otherwise panic, short of
   running out of memory. But a caller that makes a negative `Amount`, or a `Percent` outside 0 to 100,
   panics before the call, so test an outside number with `Amount.of` or `Percent.of`.
@@ -203,7 +207,8 @@ memory. Whether an entry's cause is the true one is up to whoever enters it.
 - That another project can add the library and call it.
 
 **Checked at run time:** the command's own arithmetic and indexes, and the `require` lines of the
-library's inner parts, such as `Position`, if a program calls those directly.
+library's other types, such as `Ledger` and `Position`. So the ledger's `routing` and `shortfall` panic
+if they're asked about an entry that isn't there.
 
 A journal of 100,000 costs takes under a second and about 180 MB. Each approval or reclassification
 replays everything after its entry, so 10,000 costs that are all approved at the very end take about

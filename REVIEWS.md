@@ -50,3 +50,54 @@ The owner has already settled two other gaps that README.md names, and both beha
 - With `budget steel 900`, `award steel 900`, `credit canopy 100 unapproved_scope from steel` and
   `cost sign 100 unapproved_scope`, the owner pays for the sign without approving it. The price is
   936.00, and without the sign it's 836.00.
+
+## 2027-01-08, at e638733: no bug found
+
+### What I tried
+I looked where the review above didn't.
+- Whether the rules themselves can be gamed. I ran 8,000 random closed jobs through the built command,
+  each against ten small variations of itself. An extra overrun never helped the contractor or lowered
+  the price, and an extra saving never hurt the contractor or raised it. Splitting a cost didn't change
+  the price, and neither did a cost of 0. Reclassifying there and back changed nothing, and it made no
+  difference which side of the close it came on. A cost and an equal credit for the same cause did
+  change the final figures, 13 times. See case 7.
+- Input and output. A pipe that stalled for two minutes at either end, a named pipe, non-blocking and
+  closed streams, a signal while reading or writing, a limit on file size, a folder, odd paths, and the
+  report appended to its own journal. Each gave the whole report or an exit code other than 0.
+- Names in Japanese, Persian and Hebrew, and with accents, emoji, terminal escapes and invisible marks.
+- Another project that adds the library, reads its numbers from text, asks for a statement as it goes
+  through 40,000 entries, and reclassifies copies of one account in eight tasks at once. Its
+  `stet test`, `stet release` and `stet prove deps` passed.
+- Other large jobs. 200,000 credits or settlements took under 0.5 s, and 100,000 costs that were each
+  approved 100 entries later took 1.4 s, as did 500 reclassifications in a closed job of 5,000. Memory
+  grows with funds times entries: 20,000 costs took 216 MB with 50 funds, and 798 MB with 200.
+
+### For the owner to decide
+These too follow the written rules. They're numbered on from those above, and begin with the same line.
+
+7. **With a savings fund, a credit and its replacement can move money out of a narrow fund.** Take
+   `budget steel 900`, `fund design 100 excludes weather`, `fund general 0`, `savings to general`,
+   `award steel 900`, `cost storm 100 weather` and `close final`. The contractor absorbs the storm, and
+   the price is 965.00. Before the storm, add `credit gone 100 sub_default from steel` and
+   `cost redo 100 sub_default`, which together cost nothing. The credit tops up general, design pays
+   for redo, and general then pays for the storm. The price is 1,040.00, and design, which excludes
+   weather, is empty. With those two lines swapped, it's 965.00 again. Should an overrun first take
+   back what its own risk put in the savings fund?
+8. **The contractor keeps a share on a cancelled award that came in under budget.** With
+   `budget steel 900`, `award steel 600`, `credit cancel 600 approved_scope from steel` and
+   `close final`, nothing is built and the price is 87.00: a share of 75.00 and a fee of 12.00. If the
+   credit is `unapproved_scope`, the share is still 75.00. Adding `reclassify steel approved_scope` to
+   the first journal brings the price to 0.00, but README.md only shows how to cancel an award that ran
+   over. Should it show this too?
+9. **A revision can show no change when it changes the final price.** With `budget a 1,000`,
+   `fund general 0 excludes rework`, `savings to general`, `cost storm 100 weather` and `award a 900`,
+   `reclassify storm rework` prints 0.00 for every change, and lists no entry. But the fund will no
+   longer repay the contractor 100.00, so after `close final` the price is 965.00 and not 1,040.00.
+   Should a revision also print what funds would repay at closeout?
+10. **A refund on a cost or a settled allowance has no entry of its own.** After `fund g 100` and
+    `cost storm 100 weather`, `credit insurance 60 weather from storm` is refused, since a credit has
+    to come off an award. It has to be charged to an unrelated subcontract, or the cost's line has to be
+    edited, which a program can do only by entering the job again. Should a credit be able to name these?
+11. **An invisible character gets a repeated entry past the check on names.** If
+    `cost storm 30 weather` is there twice, and one name ends in U+200E or U+200B, as pasted text can,
+    both are charged. The report has two rows that look the same. Should such a name be refused?

@@ -687,3 +687,65 @@ test "a named fund pays only while the cost's cause is one that it covers" with 
   expect bearers_of(worked([job, covered]), "x") == "design fund 60.00"
   expect balances_in(worked([job, covered, "reclassify x weather", "close final"])) == [0, 100]
 }
+
+const defaulted_steel = """
+  budget steel 900
+  fund design 100 excludes weather
+  fund general 0
+  savings to general
+  award steel 900
+  credit gone 100 sub_default from steel
+  """
+
+test "a credit and its replacement leave a narrow fund alone, even if it's named" with scenarios {
+  ending = "cost storm 100 weather\nclose final"
+  report = worked([defaulted_steel, "cost redo 100 sub_default", ending])
+  expect bearers_of(report, "gone") == "general fund -100.00"
+  expect bearers_of(report, "redo") == "general fund 100.00"
+  expect bearers_of(report, "storm") == "contractor 100.00"
+  expect bearers_of(report, "final") == "nobody"
+  expect rows_under(report, "Fund") == [
+    ["design", "100.00", "0.00", "0.00", "0.00", "100.00"],
+    ["general", "0.00", "0.00", "0.00", "0.00", "0.00"],
+  ]
+
+  expect stated(report, final_price_label) == 965
+  expect worked([defaulted_steel, "cost redo 100 sub_default from design", ending]) == report
+}
+
+test "an overrun takes back no more than the savings fund still holds" with scenarios {
+  report = worked([defaulted_steel, "cost storm 70 weather", "cost redo 150 sub_default"])
+  expect bearers_of(report, "storm") == "general fund 70.00"
+  expect bearers_of(report, "redo") == "design fund 100.00; general fund 30.00; contractor 20.00"
+  expect rows_under(report, "Fund")[1] == ["general", "0.00", "70.00", "0.00", "70.00", "0.00"]
+  expect stated(report, price_label) == 1040
+}
+
+test "an overrun takes back only its own risk's savings, in a replay too" with scenarios {
+  job = """
+    budget a 1,000
+    budget b 1,000
+    fund design 100 excludes weather
+    fund general 200
+    savings to general
+    award a 940 escalation
+    cost gap 30 design_gap
+    award b 1,150 escalation
+    """
+
+  report = worked([job])
+  expect bearers_of(report, "gap") == "design fund 30.00"
+  expect bearers_of(report, "b") == "design fund 70.00; general fund 80.00"
+  expect rows_under(report, "Fund")[1] == ["general", "200.00", "0.00", "0.00", "20.00", "180.00"]
+  expect stated(report, price_label) == 2257
+
+  revised = worked([job, "reclassify a design_gap"])
+  expect revised[0][7..] == [
+    ["  gap", "was", "design fund 30.00"],
+    ["    now", "general fund 30.00"],
+    ["  b", "was", "design fund 70.00; general fund 80.00"],
+    ["    now", "design fund 100.00; general fund 50.00"],
+  ]
+
+  expect rows_under(revised, "Fund")[1] == ["general", "200.00", "30.00", "0.00", "50.00", "180.00"]
+}

@@ -291,3 +291,23 @@ pub proof fn nobody_gains_by_an_overrun_or_loses_by_a_saving(before: Position, c
     if change.spent >= change.budgeted { part >= 0 } else { part <= 0 }
   }
 }
+
+// The saving has nobody to repay, so it goes wholly into the savings fund or is wholly set aside.
+// If the pair moved money between funds, a narrow fund could finance a risk that it excludes.
+pub proof fn a_saving_and_an_equal_overrun_cancel_out(
+  before: Position,
+  saving: Change,
+  overrun: Change,
+  risk: Risk,
+) {
+  require before.can_take(saving), before.after(saving).can_take(overrun)
+  require saving.reason == :cause(:risk(risk)), overrun.reason == saving.reason
+  require overrun.spent - overrun.budgeted == saving.budgeted - saving.spent > 0
+  require borne_for(before, risk) == 0
+
+  spec after = before.after(saving).after(overrun)
+  claim after.funds == before.funds
+    and after.absorbed == before.absorbed
+    and after.absorbed_risks == before.absorbed_risks
+    and after.set_aside_risks == before.set_aside_risks
+}

@@ -6,6 +6,10 @@
   nothing, and the others pay in their listed order. The report doesn't flag it, so the balances can
   differ from a signed request. The cost keeps the name, which counts again if it's reclassified to a
   risk that the fund covers. Would you rather have such a cost, or such a new cause, refused?
+- Should rule 16 also cover a saving that repays the savings fund for a draw? It's taken to mean one
+  that counts wholly as "Savings in", since an overrun takes back only those. So with `fund design 100`,
+  `fund general 100`, `savings to general` and `cost a 100 rework from general`, a saving of 100 for
+  rework repays general, and a new cost of 100 for rework falls on design unless it too names general.
 
 ## Rules that must always hold
 1. The ceiling moves only for approved scope changes and settled allowances.
@@ -27,8 +31,9 @@
 13. Entering a transfer or a release never changes the ceiling, what's absorbed, the savings or either
     share.
 14. Closing repays exactly the amount forecast just before it, and never moves the ceiling or the fee.
-15. A journal in which no cost names a fund gives exactly the report that it gave before costs could.
-16. Naming a fund never moves the ceiling or the fee.
+15. Naming a fund never moves the ceiling or the fee.
+16. A saving that goes wholly into the savings fund, followed at once by an equal overrun for that
+    risk, leaves every fund and what's absorbed as they were.
 
 ## Other rules
 - The fee is rounded once, on the total, to the nearest cent, and a half goes up.

@@ -47,11 +47,17 @@ The *risks* are `buyout`, `design_gap`, `site_condition`, `weather`, `escalation
 |-|-|-|
 | `approved_scope`, or a settled allowance | The ceiling rises | The ceiling falls |
 | `unapproved_scope` | It first uses what's still set aside from unapproved scope, and the contractor absorbs the rest | It repays what the contractor absorbed for unapproved scope, and the rest is set aside |
-| A risk | It first uses what's still set aside from that risk. Then any fund that it names pays, then the others in order, and the contractor absorbs the rest | It repays what the contractor, and then the funds from last to first, paid for that risk. The rest tops up the savings fund if that fund covers the risk, or else is set aside for that risk |
+| A risk | It first uses what's still set aside from that risk, or takes back what that risk still has in the savings fund. Then any fund that it names pays, then the others in order, and the contractor absorbs the rest | It repays what the contractor, and then the funds from last to first, paid for that risk. The rest tops up the savings fund if that fund covers the risk, or else is set aside for that risk |
 
 The ceiling is the budget, allowances and contingency, moved as above, plus the fee on that total.
 The savings are what's left in the funds, and what's still set aside. In an entry's routing, the
 savings part is negative for what it sets aside, and positive for what it uses.
+
+An overrun takes back what its risk has put in the savings fund and not yet taken back, as far as that
+fund's balance goes. "Borne by" counts that in the savings fund's part. It lowers "Savings in", and
+isn't "Drawn", so a later saving doesn't repay it but tops the fund up again. That has a limit: savings
+that the fund has spent or transferred can't be taken back while it's empty. Then the overrun falls on
+the other funds and the contractor, as any other does. The closeout takes nothing back.
 
 Unless a cost names one, funds pay in the order that they're listed, so list narrow funds first.
 Otherwise a general fund can run out while a narrower one is still full.
@@ -80,11 +86,11 @@ second takes the budget line off the ceiling:
 ## Naming a fund
 
 A cost that ends with `from FUND` draws on that fund ahead of the others, as far as its balance goes.
-Savings set aside from the cost's own risk still come first. The other funds pay the rest in their
-listed order, and the contractor absorbs what's left. A named fund that holds too little is no reason
-to refuse the cost, and its row isn't marked "short". A fund that excludes the cost's risk pays
-nothing, even if it's named. A fund that the contract doesn't have is refused, and an award, a
-settlement or a credit can't name one.
+Savings from the cost's own risk still come first, whether they're set aside or in the savings fund.
+The other funds pay the rest in their listed order, and the contractor absorbs what's left. A named
+fund that holds too little is no reason to refuse the cost, and its row isn't marked "short". A fund
+that excludes the cost's risk pays nothing, even if it's named. A fund that the contract doesn't have
+is refused, and an award, a settlement or a credit can't name one.
 
 The cost keeps its fund through every approval, reclassification and replay, but the name has no effect
 while the cost is a scope change. It affects only that cost's draw. Later savings, the closeout, its
@@ -148,6 +154,9 @@ These are proved of the library, for every contract and every sequence of calls.
   pay for another cause unless they're released. An overrun repays nobody, and a saving charges nobody.
   The fee is apart from this: it rises and falls with the ceiling. See
   [routing_rules.stet](src/gmp/routing_rules.stet).
+- **A saving and an equal overrun.** Say that a saving has nobody to repay, so that it all tops up the
+  savings fund or is all set aside. If the next entry is an equal overrun for that risk, every fund and
+  what's absorbed are as they were before the two, whichever fund the overrun names.
 - **Naming a fund.** After the risk's own savings, the named fund pays as far as its balance goes, or
   nothing if it excludes the risk. The entry keeps its fund through every new cause. Naming a fund never
   moves the ceiling or the fee. When the cost is entered, the only figure in the statement that the name
@@ -202,8 +211,6 @@ memory. Whether an entry's cause is the true one is up to whoever enters it.
 - The report. On those jobs, each figure that the command prints has to be the library's, under the
   right label, and the printed parts have to add up to their totals. Examples check the layout and the
   exit codes.
-- That a journal in which no cost names a fund gives the report that it gave before costs could. The
-  example and the earlier worked cases check that.
 - That another project can add the library and call it.
 
 **Checked at run time:** the command's own arithmetic and indexes, and the `require` lines of the

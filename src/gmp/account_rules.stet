@@ -3,7 +3,7 @@ import ./account { Account }
 import ./causes { Risk }
 import ./changes { Change, Reason }
 import ./contingency
-import ./routing_rules { a_risk_is_borne_until_it_is_repaid, borne_for, released_by }
+import ./routing_rules { a_risk_is_borne_until_it_is_repaid, borne_for, released_by, saved_by }
 
 pub proof fn the_funds_stay_as_the_contract_gives_them(job: Account, count: Size) {
   require count <= job.ledger.changes.size
@@ -50,7 +50,9 @@ pub proof fn a_risk_is_borne_for_what_it_cost(job: Account, count: Size, risk: R
   spec now = job.ledger.positions[count]
   spec changes = job.ledger.changes[..count]
   spec borne = borne_for(now, risk)
-  claim differences(changes, :cause(:risk(risk))) <= borne - now.set_aside_risks.get(risk).units
+  claim differences(changes, :cause(:risk(risk))) <= borne - saved_by(now, risk)
+  claim differences(changes, :cause(:risk(risk))) + released(job, count, risk)
+    == borne - saved_by(now, risk)
   claim borne <= overruns(changes, :cause(:risk(risk)))
 
   if count > 0 {

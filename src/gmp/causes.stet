@@ -33,6 +33,7 @@ internal fn ByRisk.add(edit self, risk: Risk, amount: Usd) {
   claim @total() == (old self).total() + amount
   claim @get(risk) == (old self).get(risk) + amount
   claim every other: Risk { other == risk or @get(other) == (old self).get(other) }
+  claim if amount == 0 { self == old self }
 
   @amounts[Int(risk)] += amount
 }

@@ -6,9 +6,9 @@ pub data FundTerms { name: Text, amount: Amount, excludes: List<Risk> = [] }
 
 pub type Fund {
   pub readonly terms: Frozen<FundTerms>,
-  pub readonly deposited: Amount,
-  pub readonly moved: Usd,    // the net of transfers and releases
-  pub readonly paid: ByRisk,  // less what has been repaid
+  pub readonly deposited: Amount,  // savings, less what has been taken back
+  pub readonly moved: Usd,         // the net of transfers and releases
+  pub readonly paid: ByRisk,       // less what has been repaid
   pub readonly balance: Usd,
 }
   claim @balance >= 0
@@ -20,7 +20,10 @@ pub type Fund {
 pub spec fn Fund.received(self) -> Usd { @terms.amount + @deposited + max(@moved, 0) }
 
 internal fn Fund.new(terms: FundTerms) -> Fund {
-  require terms.amount <= max_turnover
+  proved require terms.amount <= max_turnover
+  claim never panics
+  claim result.terms == Frozen.of(terms) and result.balance == terms.amount
+  claim result.deposited == 0 and result.moved == 0 and result.paid == ByRisk()
 
   Fund { terms: Frozen.of(terms), deposited: 0, moved: 0, paid: ByRisk(), balance: terms.amount }
 }
@@ -54,8 +57,18 @@ pub spec fn Fund.has_moved(self, before: Fund, amount: Usd) -> Bool {
     and @paid == before.paid
 }
 
-internal fn Fund.deposit(edit self, amount: Amount) {
-  proved require @received() + amount <= max_turnover
+// This much of its savings has left this fund since `before`, and nothing else has changed.
+pub spec fn Fund.has_given_back(self, before: Fund, amount: Usd) -> Bool {
+  @balance == before.balance - amount
+    and @deposited == before.deposited - amount
+    and @terms == before.terms
+    and @moved == before.moved
+    and @paid == before.paid
+}
+
+// Puts savings in, or takes them back if the amount is negative.
+internal fn Fund.deposit(edit self, amount: Usd) {
+  proved require -min(@deposited, @balance) <= amount, @received() + amount <= max_turnover
 
   @deposited += amount
   @balance += amount
@@ -85,13 +98,50 @@ fn Fund.recover(edit self, risk: Risk, credit: Amount) -> Amount {
   credit - part
 }
 
+// The most that the funds together can pay for a risk.
+pub spec fn cover(funds: [Fund], risk: Risk) -> Usd {
+  funds.sum(fund => if fund.terms.excludes.has(risk) { 0 } else { fund.balance })
+}
+
+// Takes a risk's savings back from the savings fund, as far as its balance goes, and returns them.
+internal fn take_back(
+  edit funds: List<Fund>,
+  savings_fund: Size?,
+  risk: Risk,
+  wanted: Amount,
+) -> Amount {
+  proved require if savings_fund is some(at) {
+    at < funds.size
+      and wanted <= funds[at].deposited
+      and (wanted == 0 or not funds[at].terms.excludes.has(risk))
+  }
+
+  claim never panics
+  claim result == if savings_fund is some(at) { min(wanted, (old funds)[at].balance) } else { 0 }
+  claim funds.size == (old funds).size
+  claim every at, fund in funds {
+    fund.has_given_back((old funds)[at], if savings_fund == at { result } else { 0 })
+  }
+
+  claim every at, fund in funds {
+    if fund.terms.excludes.has(risk) { fund.balance == (old funds)[at].balance }
+  }
+
+  claim cover(funds, risk) == cover(old funds, risk) - result
+  claim funds.sum(fund => fund.balance) == (old funds).sum(fund => fund.balance) - result
+  claim funds.sum(fund => fund.received()) == (old funds).sum(fund => fund.received()) - result
+  claim funds.sum(fund => fund.paid.get(risk)) == (old funds).sum(fund => fund.paid.get(risk))
+
+  at = savings_fund else return 0
+  amount = min(wanted, funds[at].balance)
+  funds[at].deposit(-amount)
+  amount
+}
+
 // Draws a cost from the funds, first to last, and returns what none of them could pay.
 internal fn draw(edit funds: List<Fund>, risk: Risk, cost: Amount) -> Amount {
   claim result <= cost
-  claim result == max(
-    cost - (old funds).sum(fund => if fund.terms.excludes.has(risk) { 0 } else { fund.balance }),
-    0,
-  )
+  claim result == max(cost - cover(old funds, risk), 0)
   claim funds.sum(fund => fund.paid.get(risk))
     == (old funds).sum(fund => fund.paid.get(risk)) + (cost - result)
   claim funds.sum(fund => fund.balance) == (old funds).sum(fund => fund.balance) - (cost - result)
@@ -139,7 +189,30 @@ internal fn draw_named_first(
   claim funds.sum(fund => fund.balance) == (old funds).sum(fund => fund.balance) - (cost - result)
   claim funds.sum(fund => fund.paid.get(risk))
     == (old funds).sum(fund => fund.paid.get(risk)) + (cost - result)
+  claim funds.sum(fund => fund.received()) == (old funds).sum(fund => fund.received())
+  claim result == max(cost - cover(old funds, risk), 0)
   claim have_only_paid(funds, old funds)
+  claim every at, fund in funds { fund.differs_only_in(risk, (old funds)[at]) }
+  claim if cost == 0 { funds == old funds }
+  claim every at, fund in funds {
+    if fund.terms.excludes.has(risk) { fund.balance == (old funds)[at].balance }
+  }
+
+  claim if named is some(at) {
+    (old funds)[at].balance - funds[at].balance == min(cost, (old funds)[at].available(risk))
+  }
+
+  claim every at, fund in funds {
+    if fund.balance < (old funds)[at].balance and named != at {
+      every earlier in 0..at {
+        funds[earlier].terms.excludes.has(risk) or funds[earlier].balance == 0
+      }
+    }
+  }
+
+  claim if result > 0 {
+    every fund in funds { fund.terms.excludes.has(risk) or fund.balance == 0 }
+  }
 
   rest = if named is some(at) { funds[at].pay(risk, cost) } else { cost }
   draw(edit funds, risk, rest)
@@ -151,6 +224,7 @@ internal fn repay(edit funds: List<Fund>, risk: Risk, credit: Amount) -> Amount 
   claim funds.sum(fund => fund.paid.get(risk))
     == (old funds).sum(fund => fund.paid.get(risk)) - (credit - result)
   claim result == max(credit - (old funds).sum(fund => fund.paid.get(risk)), 0)
+  claim if result == credit { funds == old funds }
   claim funds.sum(fund => fund.balance) == (old funds).sum(fund => fund.balance) + (credit - result)
   claim funds.size == (old funds).size
   claim every at, fund in funds {

@@ -117,6 +117,7 @@ internal spec fn Contract.opens_with(self, position: Position) -> Bool {
     and position.dropped == 0
     and position.absorbed_risks == ByRisk()
     and position.set_aside_risks == ByRisk()
+    and position.deposited_risks == ByRisk()
     and @governs(position)
     and every at, fund in position.funds {
       fund.balance == @funds[at].amount

@@ -26,7 +26,8 @@ data Move { asked: Int, from: Payer, to: Payer, saved_by: Cause? = none }
 type Payer = ceiling | fund(Text) | set_aside | contractor
 data Payment { name: Text, cause: Cause?, payer: Payer, cents: Int, kind: Kind }
 
-// A draw is negative if it's being repaid. A surplus repays nobody.
+// A draw is negative if it's being repaid. A surplus repays nobody, and is positive if it's being
+// taken back from the savings fund.
 type Kind = draw | surplus | move
 
 fn paid_by(payments: [Payment], payer: Payer) -> Int {
@@ -127,6 +128,14 @@ fn payments_for(terms: Terms, entries: [Entry]) -> List<Payment> {
     }
 
     var rest = entry.spent - entry.budgeted
+    if rest > 0 and terms.savings_fund is some(fund) {
+      payer: Payer = :fund(fund)
+      surpluses = payments.filter(payment => payment.cause == cause and payment.kind is :surplus)
+      cents = min(rest, min(-paid_by(surpluses, payer), balance_of(terms, payments, payer)))
+      payments.push(Payment { name, cause, payer, cents, kind: :surplus })
+      rest -= cents
+    }
+
     for (payer, limit) in queue_for(terms, payments, entry.cause, rest < 0, entry.named_fund) {
       cents = rest.sign() * min(rest.abs(), limit else rest.abs())
       if cents == 0 { continue }

@@ -20,12 +20,23 @@ pub type Position {
   pub readonly set_aside_risks: ByRisk = ByRisk(),  // the rest of it
   pub readonly funds: List<Fund>,
   pub readonly savings_fund: Size?,
+  pub readonly deposited_risks: ByRisk = ByRisk(),  // what each has put in it, and not taken back
   pub readonly turnover: Amount,  // `original` and every amount entered since, whatever its sign
 }
   claim if @savings_fund is some(at) { at < @funds.size }
   claim @reimbursed + @absorbed == @spent
   claim @absorbed == @unapproved + @absorbed_risks.total()
   claim @set_aside == @dropped + @set_aside_risks.total()
+
+  // A risk's savings all go to the savings fund if that covers it, and are otherwise all set aside.
+  claim if @savings_fund is some(at) { @funds[at].deposited == @deposited_risks.total() }
+  claim every risk: Risk {
+    if @savings_fund is some(at) and not @funds[at].terms.excludes.has(risk) {
+      @set_aside_risks.get(risk) == 0
+    } else {
+      @deposited_risks.get(risk) == 0
+    }
+  }
 
   // Nobody is left paying for a cause while savings from it are set aside.
   claim if @dropped > 0 { @unapproved == 0 }
@@ -153,6 +164,7 @@ pub fn Position.after(self, change: Change) -> Position {
 fn Position.post(edit self, change: Change) {
   proved require @can_take(change)
   claim never panics
+  claim if change.reason is :closeout { contingency.can_repay_nothing(@funds, @absorbed_risks) }
 
   difference = change.difference()
   var absorbed: Usd = 0
@@ -178,7 +190,11 @@ fn Position.post(edit self, change: Change) {
       used = min(difference, @set_aside_risks.get(risk))
       @set_aside -= used
       @set_aside_risks.add(risk, -used)
-      absorbed = contingency.draw_named_first(edit @funds, risk, difference - used, change.fund)
+      wanted = min(difference, @deposited_risks.get(risk))
+      taken_back = contingency.take_back(edit @funds, @savings_fund, risk, wanted)
+      @deposited_risks.add(risk, -taken_back)
+      rest = difference - used - taken_back
+      absorbed = contingency.draw_named_first(edit @funds, risk, rest, change.fund)
       @absorbed_risks.add(risk, absorbed)
     }
     // The contractor is the last to pay for a risk, and so the first to be repaid.
@@ -188,6 +204,7 @@ fn Position.post(edit self, change: Change) {
       saving = contingency.repay(edit @funds, risk, absorbed - difference)
       if @savings_fund is some(at) and not @funds[at].terms.excludes.has(risk) {
         @funds[at].deposit(saving)
+        @deposited_risks.add(risk, saving)
       } else {
         @set_aside += saving
         @set_aside_risks.add(risk, saving)

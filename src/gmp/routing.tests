@@ -66,6 +66,26 @@ test "a fund is repaid a draw that it made from deposited savings" {
   funds = [FundTerms { name: "first", amount: 1 }, FundTerms { name: "second", amount: 0 }]
   var position = Position.opening(1000, funds, 1)
   expect position.buy(1, :cause(:risk(:buyout))).funds == [0, -99]
-  expect position.buy(102, :cause(:risk(:buyout))).funds == [1, 1]
-  expect position.buy(99, :cause(:risk(:buyout))).funds == [0, -1]
+  expect position.buy(102, :cause(:risk(:weather))).funds == [1, 1]
+  expect position.buy(99, :cause(:risk(:weather))).funds == [0, -1]
+}
+
+test "savings that a fund has transferred can be taken back once it has money again" {
+  funds = [FundTerms { name: "first", amount: 0 }, FundTerms { name: "second", amount: 0 }]
+  var position = Position.opening(1000, funds, 1)
+  _ = position.buy(70, :cause(:risk(:buyout)))
+  position = position.after(Change.unpriced("out", :transfer(30, 1, 0)))
+  expect position.buy(110, :cause(:risk(:buyout))).funds == [10, 0]
+  _ = position.buy(50, :cause(:risk(:weather)))
+  expect position.buy(135, :cause(:risk(:buyout))).funds == [5, 30]
+  expect (position.funds[1].deposited, position.funds[1].drawn()) == (50, 0)
+}
+
+test "a later saving doesn't repay what was taken back, but tops the fund up again" {
+  var position = job(savings_fund: 0)
+  for spent in [80, 120, 90] {
+    _ = position.buy(Usd.units(spent * 100), :cause(:risk(:buyout)))
+  }
+
+  expect (position.funds[0].deposited, position.funds[0].drawn()) == (10, 0)
 }

@@ -3,6 +3,7 @@
 import ./causes { Risk }
 import ./changes { Change }
 import ./contingency { has_had_its_turn, have_only_paid, is_booked }
+import ./money { Usd }
 import ./routing { Position, Routing }
 
 pub proof fn the_owner_alone_bears_approved_scope_and_allowances(before: Position, change: Change) {
@@ -36,6 +37,16 @@ pub proof fn the_contractor_alone_bears_net_unapproved_scope(before: Position, c
     and after.dropped == max(-net, 0)
 }
 
+// What a change has to take back from the savings fund for a risk.
+pub spec fn taken_back(before: Position, change: Change, risk: Risk) -> Usd {
+  at = before.savings_fund else return 0
+  if change.reason != :cause(:risk(risk)) or change.spent < change.budgeted { return 0 }
+  min(
+    change.spent - change.budgeted,
+    min(before.deposited_risks.get(risk), before.funds[at].balance),
+  )
+}
+
 pub proof fn an_overrun_first_uses_its_own_savings(before: Position, change: Change, risk: Risk) {
   require before.can_take(change)
   require change.reason == :cause(:risk(risk)), change.spent >= change.budgeted
@@ -44,6 +55,12 @@ pub proof fn an_overrun_first_uses_its_own_savings(before: Position, change: Cha
   spec used = min(change.spent - change.budgeted, before.set_aside_risks.get(risk))
   claim after.set_aside == before.set_aside - used
     and after.set_aside_risks.get(risk) == before.set_aside_risks.get(risk) - used
+
+  spec back = taken_back(before, change, risk)
+  claim after.deposited_risks.get(risk) == before.deposited_risks.get(risk) - back
+  claim every at, fund in after.funds {
+    fund.deposited == before.funds[at].deposited - if before.savings_fund == at { back } else { 0 }
+  }
 }
 
 pub proof fn a_named_fund_pays_first(before: Position, change: Change, risk: Risk, at: Size) {
@@ -52,9 +69,11 @@ pub proof fn a_named_fund_pays_first(before: Position, change: Change, risk: Ris
 
   spec after = before.after(change)
   spec fund = before.funds[at]
-  spec rest = max(change.spent - before.set_aside_risks.get(risk), 0)
-  claim fund.balance - after.funds[at].balance
-    == if fund.terms.excludes.has(risk) { 0 } else { min(rest, fund.balance) }
+  spec back = taken_back(before, change, risk)
+  spec rest = max(change.spent - before.set_aside_risks.get(risk) - back, 0)
+  spec held = fund.balance - if before.savings_fund == at { back } else { 0 }
+  claim held - after.funds[at].balance
+    == if fund.terms.excludes.has(risk) { 0 } else { min(rest, held) }
 }
 
 pub proof fn funds_pay_for_a_risk_in_order(before: Position, change: Change, risk: Risk) {
@@ -63,11 +82,16 @@ pub proof fn funds_pay_for_a_risk_in_order(before: Position, change: Change, ris
 
   spec after = before.after(change)
   claim every at, fund in after.funds {
-    fund.balance <= before.funds[at].balance and fund.differs_only_in(risk, before.funds[at])
+    fund.balance <= before.funds[at].balance
+      and fund.moved == before.funds[at].moved
+      and fund.paid.get(risk) >= before.funds[at].paid.get(risk)
+      and every other: Risk {
+        other == risk or fund.paid.get(other) == before.funds[at].paid.get(other)
+      }
   }
 
   claim every at, fund in after.funds {
-    if fund.balance < before.funds[at].balance and change.fund != at {
+    if fund.paid.get(risk) > before.funds[at].paid.get(risk) and change.fund != at {
       every earlier in 0..at {
         after.funds[earlier].terms.excludes.has(risk) or after.funds[earlier].balance == 0
       }
@@ -131,6 +155,7 @@ pub proof fn the_rest_of_a_saving_goes_where_the_contract_says(
   spec top_up = if has_savings_fund_for(before, risk) { rest } else { 0 }
   claim after.set_aside == before.set_aside + (rest - top_up)
     and after.set_aside_risks.get(risk) == before.set_aside_risks.get(risk) + (rest - top_up)
+    and after.deposited_risks.get(risk) == before.deposited_risks.get(risk) + top_up
 
   claim every at, fund in after.funds {
     fund.deposited
@@ -189,6 +214,7 @@ pub proof fn the_closeout_repays_each_risk_in_turn(before: Position, change: Cha
   claim after.unapproved == before.unapproved
     and after.set_aside == before.set_aside
     and after.set_aside_risks == before.set_aside_risks
+    and after.deposited_risks == before.deposited_risks
 }
 
 // So a saving repays nothing that was paid for another risk, and an overrun uses nothing it saved.
@@ -200,12 +226,18 @@ pub proof fn a_change_is_booked_to_its_own_risk(before: Position, change: Change
   claim after.absorbed_risks.get(other) == before.absorbed_risks.get(other)
     and after.set_aside_risks.get(other).units
       == before.set_aside_risks.get(other).units - released_by(before, change, other)
+    and after.deposited_risks.get(other) == before.deposited_risks.get(other)
     and every at, fund in after.funds { fund.paid.get(other) == before.funds[at].paid.get(other) }
 }
 
 // What the contractor and the funds have paid for a risk and not been repaid, in cents.
 pub spec fn borne_for(position: Position, risk: Risk) -> Int {
   (position.absorbed_risks.get(risk) + position.funds.sum(fund => fund.paid.get(risk))).units
+}
+
+// What a risk has saved and not used again, in cents.
+pub spec fn saved_by(position: Position, risk: Risk) -> Int {
+  (position.set_aside_risks.get(risk) + position.deposited_risks.get(risk)).units
 }
 
 pub proof fn a_risk_is_borne_until_it_is_repaid(before: Position, change: Change, risk: Risk) {
@@ -218,16 +250,25 @@ pub proof fn a_risk_is_borne_until_it_is_repaid(before: Position, change: Change
     released_by(before, change, risk)
   }
 
-  spec net = borne_for(before, risk) - before.set_aside_risks.get(risk).units + difference
+  spec own_savings = before.set_aside_risks.get(risk) + taken_back(before, change, risk)
+  spec net = borne_for(before, risk) - own_savings.units + difference
   claim borne_for(after, risk) == max(net, 0)
 
   spec left = after.set_aside_risks.get(risk).units
-  claim if has_savings_fund_for(before, risk) { left <= max(-net, 0) } else { left == max(-net, 0) }
+  claim left == if has_savings_fund_for(before, risk) { 0 } else { max(-net, 0) }
+  claim saved_by(after, risk) == saved_by(before, risk) - own_savings.units + max(-net, 0)
 
   if change.reason is :closeout {
     the_closeout_repays_each_risk_in_turn(before, change, risk)
   } else if change.reason != :cause(:risk(risk)) {
     a_change_is_booked_to_its_own_risk(before, change, risk)
+  } else if change.spent >= change.budgeted {
+    an_overrun_first_uses_its_own_savings(before, change, risk)
+    prove borne_for(after, risk)
+      == borne_for(before, risk) + difference - min(difference, own_savings.units)
+  } else {
+    the_rest_of_a_saving_goes_where_the_contract_says(before, change, risk)
+    prove borne_for(after, risk) == max(borne_for(before, risk) + difference, 0)
   }
 }
 
@@ -290,6 +331,18 @@ pub proof fn nobody_gains_by_an_overrun_or_loses_by_a_saving(before: Position, c
   claim every part in [parts.ceiling, parts.set_aside, parts.contractor] + parts.funds {
     if change.spent >= change.budgeted { part >= 0 } else { part <= 0 }
   }
+
+  if change.reason is :cause(:risk(risk)) and change.spent >= change.budgeted {
+    funds_pay_for_a_risk_in_order(before, change, risk)
+  }
+
+  prove every part in parts.funds {
+    if change.spent >= change.budgeted { part >= 0 } else { part <= 0 }
+  }
+
+  prove every part in [parts.ceiling, parts.set_aside, parts.contractor] {
+    if change.spent >= change.budgeted { part >= 0 } else { part <= 0 }
+  }
 }
 
 // The saving has nobody to repay, so it goes wholly into the savings fund or is wholly set aside.
@@ -305,9 +358,54 @@ pub proof fn a_saving_and_an_equal_overrun_cancel_out(
   require overrun.spent - overrun.budgeted == saving.budgeted - saving.spent > 0
   require borne_for(before, risk) == 0
 
-  spec after = before.after(saving).after(overrun)
+  spec between = before.after(saving)
+  spec after = between.after(overrun)
   claim after.funds == before.funds
     and after.absorbed == before.absorbed
     and after.absorbed_risks == before.absorbed_risks
     and after.set_aside_risks == before.set_aside_risks
+
+  a_saving_that_repays_nobody_is_kept_whole(before, saving, risk)
+  an_overrun_within_its_own_savings_charges_nobody(between, overrun, risk)
+  prove every at, fund in after.funds { fund == before.funds[at] }
+}
+
+// The risk has this much more saved in `richer`, and all else that a routing can move is the same.
+spec fn has_saved_more(richer: Position, poorer: Position, risk: Risk, amount: Usd) -> Bool {
+  top_up = if has_savings_fund_for(poorer, risk) { amount } else { 0 }
+  richer.absorbed == poorer.absorbed
+    and richer.absorbed_risks == poorer.absorbed_risks
+    and richer.savings_fund == poorer.savings_fund
+    and richer.deposited_risks.get(risk) == poorer.deposited_risks.get(risk) + top_up
+    and richer.set_aside == poorer.set_aside + (amount - top_up)
+    and richer.set_aside_risks.get(risk) == poorer.set_aside_risks.get(risk) + (amount - top_up)
+    and richer.funds.size == poorer.funds.size
+    and every at, fund in poorer.funds {
+      fund.has_given_back(richer.funds[at], if poorer.savings_fund == at { top_up } else { 0 })
+    }
+}
+
+proof fn a_saving_that_repays_nobody_is_kept_whole(before: Position, change: Change, risk: Risk) {
+  require before.can_take(change)
+  require change.reason == :cause(:risk(risk)), change.spent < change.budgeted
+  require borne_for(before, risk) == 0
+  claim has_saved_more(before.after(change), before, risk, change.budgeted - change.spent)
+
+  prove before.funds.sum(fund => fund.paid.get(risk)) == 0
+
+  the_rest_of_a_saving_goes_where_the_contract_says(before, change, risk)
+}
+
+proof fn an_overrun_within_its_own_savings_charges_nobody(
+  before: Position,
+  change: Change,
+  risk: Risk,
+) {
+  require before.can_take(change)
+  require change.reason == :cause(:risk(risk)), change.spent >= change.budgeted
+  require change.spent - change.budgeted
+    <= before.set_aside_risks.get(risk) + taken_back(before, change, risk)
+  claim has_saved_more(before, before.after(change), risk, change.spent - change.budgeted)
+
+  an_overrun_first_uses_its_own_savings(before, change, risk)
 }

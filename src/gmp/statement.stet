@@ -2,6 +2,7 @@
 import ./changes { Change }
 import ./money { Percent, Usd, percent_of }
 import ./routing { Position }
+import ./routing_rules
 
 pub data Rates {
   fee: Percent,               // of the ceiling before the fee
@@ -137,6 +138,21 @@ pub proof fn a_name_only_chooses_among_the_funds(position: Position, change: Cha
       named == Statement { ..unnamed, repayable: named.repayable }
     }
   }
+
+  spec with_name = position.after(change)
+  spec without = position.after(Change { ..change, fund: none })
+  if change.reason is :cause(:risk(risk)) {
+    routing_rules.the_contractor_absorbs_what_the_funds_cannot_pay(position, change, risk)
+    routing_rules.the_contractor_absorbs_what_the_funds_cannot_pay(
+      position,
+      Change { ..change, fund: none },
+      risk,
+    )
+  }
+
+  prove with_name.absorbed == without.absorbed
+  prove with_name.set_aside == without.set_aside and with_name.dropped == without.dropped
+  prove with_name.funds.sum(fund => fund.balance) == without.funds.sum(fund => fund.balance)
 }
 
 // Only the forecast may change, since the money may now be in a fund that covers other risks.

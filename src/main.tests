@@ -105,6 +105,31 @@ test "a cost may name just one fund, which the contract has, and an award may no
   })
 }
 
+test "a credit is refused unless it fits in an award, a cost or a settled allowance"
+    with scenarios {
+  unsettled = """
+    allowance stone 100
+    fund g 80
+    cost storm 100 weather
+    credit insurance 60 weather from storm
+
+    """
+
+  rebate = "credit rebate 30 approved_scope from stone\n"
+  job = unsettled + "settle stone 120\n" + rebate
+  absent = "no award, cost or settled allowance is named"
+  with_tool(() => {
+    expect_refusal(job + "credit more 40.01 weather from storm", "only 40.00 is left to credit")
+    expect_refusal(
+      job + "credit more 90.01 approved_scope from stone",
+      "only 90.00 is left to credit",
+    )
+    expect_refusal(job + "credit more 1 weather from insurance", "{absent} insurance")
+    expect_refusal(job + "credit more 1 weather from g", "{absent} g")
+    expect_refusal(unsettled + rebate, "{absent} stone")
+  })
+}
+
 type StrayByte = u8 where it >= 0x80
 
 test "a byte that isn't UTF-8 is reported with its line, wherever it is" (

@@ -749,3 +749,33 @@ test "an overrun takes back only its own risk's savings, in a replay too" with s
 
   expect rows_under(revised, "Fund")[1] == ["general", "200.00", "30.00", "0.00", "50.00", "180.00"]
 }
+
+const refunded = """
+  allowance stone 100
+  fund g 80
+  cost storm 100 weather
+  credit insurance 60 weather from storm
+  settle stone 120
+  credit rebate 30 approved_scope from stone
+  """
+
+test "a refund comes off a cost or a settled allowance" with scenarios {
+  report = worked([refunded])
+  expect bearers_of(report, "insurance") == "g fund -40.00; contractor -20.00"
+  expect bearers_of(report, "rebate") == "ceiling -30.00"
+  expect (stated(report, "Ceiling"), stated(report, price_label)) == (176.80, 146.80)
+
+  more = worked([refunded, "credit more 40 weather from storm"])
+  expect bearers_of(more, "more") == "g fund -40.00"
+  expect stated(more, price_label) == 116.80
+}
+
+test "a refund repays the last listed fund first, whichever its cost named" with scenarios {
+  report = worked([
+    "fund a 50\nfund b 50",
+    "cost storm 70 weather from a",
+    "credit insurance 30 weather from storm",
+  ])
+
+  expect bearers_of(report, "insurance") == "a fund -10.00; b fund -20.00"
+}

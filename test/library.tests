@@ -35,6 +35,16 @@ test "a user can tell one refusal from another" {
   expect job.add_cost("moon", gmp.max_turnover, :approved_scope) fails Refusal.too_much_money
 }
 
+test "a user can credit a cost or a settled allowance" {
+  var job = Account(signed())
+  job.add_cost("storm", 70, :risk(:weather))
+  job.settle("stone", 120)
+  job.add_credit("insurance", 60, :risk(:weather), "storm")
+  job.add_credit("rebate", 30, :approved_scope, "stone")
+  expect job.statement().spent == 100
+  expect job.add_credit("more", 11, :risk(:weather), "storm") fails Refusal.credit_too_large(10)
+}
+
 test "a user can move contingency and close the job, and read each figure" {
   var terms = Contract(Rates { fee: 5, contractor_share: 25 })
   terms.add_budget_line("steel", 800)

@@ -72,8 +72,8 @@ fn event_line(event: Event, style: Style) -> Text {
     :cost(name, amount, why, none) => "cost {name} {spelled(amount, style)} {word_for(why)}"
     :cost(name, amount, why, some(fund)) =>
       "cost {name} {spelled(amount, style)} {word_for(why)} from {fund}"
-    :credit(name, amount, why, line) =>
-      "credit {name} {spelled(amount, style)} {word_for(why)} from {line}"
+    :credit(name, amount, why, entry) =>
+      "credit {name} {spelled(amount, style)} {word_for(why)} from {entry}"
     :transfer(name, amount, from, to) =>
       "transfer {name} {spelled(amount, style)} from {from} to {to}"
     :release(name, amount, from, to) =>

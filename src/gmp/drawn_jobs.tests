@@ -142,7 +142,7 @@ fn Draw.all_steps(self) -> List<Step> {
 
 // Some of these will be refused.
 pub fn Draw.events(self) -> List<Event> {
-  var events = List<Event>(), awards = List<Text>(), entries = List<Text>(), scope = List<Text>()
+  var events = List<Event>(), bought = List<Text>(), entries = List<Text>(), scope = List<Text>()
   for at, step in @all_steps() {
     event: Event = match step {
       :award(slot, units, why) => :award("line{slot}", @amount(units), why.map(few => @cause(few)))
@@ -150,7 +150,7 @@ pub fn Draw.events(self) -> List<Event> {
       :cost(units, why) => :cost("cost{at}", @amount(units), @cause(why), none)
       :cost_from(units, why, from) => :cost("cost{at}", @amount(units), @cause(why), @fund(from))
       :credit(pick, units, why) =>
-        :credit("credit{at}", @amount(units / 2), @cause(why), one_of(awards, pick))
+        :credit("credit{at}", @amount(units / 2), @cause(why), one_of(bought, pick))
       :transfer(units, from, to) => :transfer("move{at}", @amount(units), @fund(from), @fund(to))
       :release(units, from, to) => :release("move{at}", @amount(units / 2), @risk(from), @fund(to))
       :close => :close("final{at}")
@@ -162,7 +162,10 @@ pub fn Draw.events(self) -> List<Event> {
       }
     }
 
-    if event is :award(_, _, _) { awards.push_unique(event.name()) }
+    if event is :award(_, _, _) | :settle(_, _) | :cost(_, _, _, _) {
+      bought.push_unique(event.name())
+    }
+
     if event.cause() == :unapproved_scope { scope.push_unique(event.name()) }
     entries.push_unique(event.name())
     events.push(event)
@@ -224,7 +227,7 @@ pub fn enter(edit job: Account, event: Event) -> Revision? {
     :settle(name, price) => job.settle(name, price)
     :cost(name, amount, cause, none) => job.add_cost(name, amount, cause)
     :cost(name, amount, cause, some(fund)) => job.add_cost(name, amount, cause, fund)
-    :credit(name, amount, cause, subcontract) => job.add_credit(name, amount, cause, subcontract)
+    :credit(name, amount, cause, from) => job.add_credit(name, amount, cause, from)
     :transfer(name, amount, from, to) => job.transfer(name, amount, from, to)
     :release(name, amount, from, to) => job.release(name, amount, from, to)
     :close(name) => job.close(name)

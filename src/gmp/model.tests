@@ -16,7 +16,7 @@ data Entry {
   budgeted: Int = 0,
   spent: Int = 0,
   cause: Cause? = none,
-  subcontract: Text? = none,
+  counts_toward: Text? = none,  // the award, cost or settlement that this is, or is a credit from
   named_fund: Text? = none,
   move: Move? = none,
   is_closeout: Bool = false,
@@ -239,27 +239,37 @@ fn Model.entries_after(self, event: Event) -> List<Entry> {
         budgeted: line.amount.units,
         spent: price.units,
         cause,
-        subcontract: name,
+        counts_toward: name,
       })
     }
     :settle(_, price) => {
       item = @terms.allowances.first_where(item => item.name == name)
         else fail Refusal.no_such_allowance(name)
       if @find(name) is not none { fail Refusal.already_settled(name) }
-      entries.push(Entry { name, budgeted: item.amount.units, spent: price.units, cause })
+      entries.push(Entry {
+        name,
+        budgeted: item.amount.units,
+        spent: price.units,
+        cause,
+        counts_toward: name,
+      })
     }
     :cost(_, amount, _, named_fund) => {
       @require_new(name)
       if named_fund is some(fund) { _ = @fund(fund) }
-      entries.push(Entry { name, spent: amount.units, cause, named_fund })
+      entries.push(Entry { name, spent: amount.units, cause, counts_toward: name, named_fund })
     }
-    :credit(_, amount, _, subcontract) => {
+    :credit(_, amount, _, from) => {
       @require_new(name)
-      parts = @entries.filter(entry => entry.subcontract == subcontract)
-      if parts.is_empty() { fail Refusal.no_such_subcontract(subcontract) }
+      parts = @entries.filter(entry => entry.counts_toward == from)
+      if parts.is_empty() {
+        if @terms.budget.any(line => line.name == from) { fail Refusal.no_such_subcontract(from) }
+        fail Refusal.nothing_to_credit(from)
+      }
+
       left = Usd.units(parts.sum(part => part.spent))
       if amount > left { fail Refusal.credit_too_large(left) }
-      entries.push(Entry { name, spent: -amount.units, cause, subcontract })
+      entries.push(Entry { name, spent: -amount.units, cause, counts_toward: from })
     }
     :transfer(_, amount, from, to) => {
       @require_new(name)

@@ -10,6 +10,7 @@ pub type Refusal =
   | no_such_allowance(Text)
   | already_settled(Text)
   | no_such_subcontract(Text)
+  | nothing_to_credit(Text)
   | credit_too_large(left: Usd)
   | same_fund(Text)
   | no_such_entry(Text)
@@ -33,6 +34,7 @@ pub Refusal is Shown {
       :no_such_allowance(name) => "there's no allowance named {name}"
       :already_settled(name) => "{name} has already been settled"
       :no_such_subcontract(name) => "no subcontract has been awarded for {name}"
+      :nothing_to_credit(name) => "no award, cost or settled allowance is named {name}"
       :credit_too_large(left) => "only {left.text().with_commas()} is left of that subcontract"
       :same_fund(name) => "{name} can't transfer to itself"
       :no_such_entry(name) => "no award, cost or credit named {name} has been entered"

@@ -34,6 +34,7 @@
 15. Naming a fund never moves the ceiling or the fee.
 16. A saving that goes wholly into the savings fund, followed at once by an equal overrun for that
     risk, leaves every fund and what's absorbed as they were.
+17. No entry is credited for more than its amount.
 
 ## Other rules
 - The fee is rounded once, on the total, to the nearest cent, and a half goes up.
@@ -52,8 +53,9 @@
   allowance.
 - A closed job refuses a new entry for being closed, whatever else the library would object to.
 - No event changes an entry's amount. To correct one, edit its line in the journal.
-- A subcontract's credits can't come to more than its price. Each has its own cause, which doesn't
-  change when the award's does.
+- A credit's cause doesn't change when the cause of the entry that it came off does.
+- A credit from anything but an award, a cost or a settled allowance is refused, and the refusal names
+  it. For a budget line, it says that the line hasn't been awarded.
 - An entry or a new cause is refused if, at any point, the owner would have paid less than nothing.
 - A journal's lines end in LF, CR LF or CR. A line with another kind of break in it, such as U+2028, is
   refused, since editors disagree on where it ends.

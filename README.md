@@ -31,7 +31,7 @@ they happened. A name is one word. A word that begins with `#` starts a comment.
 | `settle stone 172,500` | An allowance's real price |
 | `cost generator 64,000.50 unapproved_scope` | A later cost |
 | `cost clash 6,000 design_gap from general` | A later cost that names the fund to pay it first |
-| `credit no-canopy 25,000 approved_scope from steel` | An amount taken off an awarded subcontract |
+| `credit no-canopy 25,000 approved_scope from steel` | An amount taken off an award, a cost or a settled allowance |
 | `transfer top-up 20,000 from design to general` | Moves money between two different funds |
 | `release spare 30,000 from buyout to general` | Moves savings that are set aside from a risk into a fund |
 | `close final` | The final reconciliation |
@@ -72,6 +72,11 @@ offsets any unapproved extra until the owner approves one of them.
 What's set aside from unapproved scope counts as savings, but it's all the owner's. It's `dropped` in
 the library's statement, and "of which dropped without approval" in the report. The contractor's share
 is its rate on the other savings.
+
+A credit has its own cause, and is borne by the table whatever entry it comes off, and whatever fund
+that entry named. An entry's credits can't come to more than its amount, which for an award or an
+allowance is its real price. Give a plain refund on an allowance the cause `approved_scope`, so that
+it's all the owner's. With a risk as its cause, it would repay that risk or be shared as savings.
 
 An approved credit lowers the ceiling by its whole amount, even if the contractor absorbed part of that
 work, and it's refused if it would give the owner back more than the owner has paid. So cancel an award
@@ -135,6 +140,8 @@ fails with a `Refusal`. The account's `ledger` gives each entry's `routing` and 
 the job `is_closed`. Its `position()` has the funds, each with `moved` and `drawn()`.
 To name a cost's fund, call `add_cost(name, amount, cause, from: "general")`. Its entry in
 `ledger.changes` then has that fund's place in `contract.funds` as its `fund`, which is otherwise none.
+`add_credit(name, amount, cause, "storm")` takes a credit off the award, cost or settled allowance of
+that name, which is then its entry's `credit_from`.
 [examples/library.stet](examples/library.stet) is a short program to start from, once its import has
 your scope.
 
@@ -168,6 +175,8 @@ These are proved of the library, for every contract and every sequence of calls.
   moves counts here as an overrun for its risk. The order of the entries can change how much a release
   moves, and how much of a risk falls on the contractor and not on a fund. See
   [account_rules.stet](src/gmp/account_rules.stet).
+- **Credits.** A credit comes only off an award, a cost or a settled allowance, and no entry's credits
+  come to more than its amount.
 - **A transfer or a release.** It moves its amount or all that its source holds, whichever is less, and
   its `shortfall` is the rest. It changes nothing in the statement but what funds would repay at
   closeout. It never takes work that was dropped without approval.
@@ -185,10 +194,11 @@ These are proved of the library, for every contract and every sequence of calls.
   cause from the start. Its `Revision` has the old and new causes and statements, and lists exactly
   the entries that are now borne differently, in order.
 - **What's accepted.** A refused call changes nothing. A contract's term or an entry is refused in the
-  cases below, and only a credit can be refused in any other.
+  cases below. The only other that can be refused is a credit for more than the owner has paid so far.
   - The job is closed, or all the amounts together would be over 10^16 dollars.
   - Its name is taken, or it names a fund that the contract doesn't have.
   - It awards or settles something that the contract doesn't have, or does so a second time.
+  - It's a credit that the rule on credits above doesn't allow.
   - It names a second savings fund, or transfers from a fund to itself.
   - It closes the job before everything is awarded and settled.
 - **No overflow.** No call on a `Contract` or an `Account` can overflow or otherwise panic, short of
@@ -200,8 +210,8 @@ memory. Whether an entry's cause is the true one is up to whoever enters it.
 
 **Only tested:**
 
-- Which credits, approvals and new causes are accepted, what's left of a subcontract after its
-  credits, and which `Refusal` a call gets. A slow model checks these for an account, along with every
+- Which approvals and new causes are accepted, whether a credit for more than the owner has paid is,
+  and which `Refusal` a call gets. A slow model checks these for an account, along with every
   statement, routing and revision. It draws jobs of 32 events, with up to four funds, rates to four
   places and amounts up to the limit, and some go on to close. Examples check a contract's refusals.
 - That `Risk` lists the risks in the order given above.

@@ -21,7 +21,7 @@ table Verb   | is_term: Bool | operands: Str {
   award      | false         | "BUDGET_LINE PRICE [CAUSE]"
   settle     | false         | "ALLOWANCE PRICE"
   cost       | false         | "NAME AMOUNT CAUSE [from FUND]"
-  credit     | false         | "NAME AMOUNT CAUSE from BUDGET_LINE"
+  credit     | false         | "NAME AMOUNT CAUSE from ENTRY"
   transfer   | false         | "NAME AMOUNT from FUND to FUND"
   release    | false         | "NAME AMOUNT from RISK to FUND"
   close      | false         | "NAME"
@@ -108,8 +108,8 @@ fn Job.enter(edit self, line: [Str]) {
       @account.add_cost(name, words.amount(amount), words.cause(cause))
     ["cost", name, amount, cause, "from", fund] =>
       @account.add_cost(name, words.amount(amount), words.cause(cause), fund)
-    ["credit", name, amount, cause, "from", subcontract] => {
-      @account.add_credit(name, words.amount(amount), words.cause(cause), subcontract)
+    ["credit", name, amount, cause, "from", entry] => {
+      @account.add_credit(name, words.amount(amount), words.cause(cause), entry)
     }
     ["transfer", name, amount, "from", giver, "to", receiver] =>
       @account.transfer(name, words.amount(amount), giver, receiver)

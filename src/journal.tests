@@ -86,7 +86,7 @@ test "each refusal says what's wrong" {
   expect complaint("credit a 1 weather from steel")
     == "8: no subcontract has been awarded for steel"
   expect complaint("award steel 1,000\ncredit a 1,001 weather from steel")
-    == "9: only 1,000.00 is left of that subcontract"
+    == "9: only 1,000.00 is left to credit"
   expect complaint("approve steel") == "8: no award, cost or credit named steel has been entered"
   expect complaint("settle stone 1\napprove stone")
     == "9: stone is an allowance, so it has no cause to change"
@@ -126,9 +126,9 @@ test "only a cost may name a fund" {
   expect complaint("settle stone 5 from spare") == "8: expected: settle ALLOWANCE PRICE"
   expect complaint("award steel 5 from spare") == "8: expected: award BUDGET_LINE PRICE [CAUSE]"
   expect complaint("award steel 800\ncredit c 5 weather from spare")
-    == "9: no subcontract has been awarded for spare"
+    == "9: no award, cost or settled allowance is named spare"
   expect complaint("award steel 800\ncredit c 5 weather from steel from spare")
-    == "9: expected: credit NAME AMOUNT CAUSE from BUDGET_LINE"
+    == "9: expected: credit NAME AMOUNT CAUSE from ENTRY"
   expect complaint("cost c 5 rework\nreclassify c weather from spare")
     == "9: expected: reclassify NAME CAUSE"
 }

@@ -15,7 +15,7 @@ pub type Account {
   pub readonly ledger: Ledger,
   unawarded: Map<Text, Amount>,
   unsettled: Map<Text, Amount>,
-  subcontracts: Map<Text, Amount> = Map(),  // each award's price, less its credits
+  credited: Map<Text, Amount> = Map(),  // the total of each entry's credits, if it has any
 }
   claim @contract.opens_with(@ledger.positions[0])
   claim every name, amount in @unawarded { @contract.budget.get(name) == amount }
@@ -26,6 +26,15 @@ pub type Account {
   }
   claim @ledger.position().unbought == @unawarded.values().sum() + @unsettled.values().sum()
   claim if @ledger.is_closed() { @unawarded.is_empty() and @unsettled.is_empty() }
+  claim every name: Text { (@credited.get(name) else 0) == @ledger.credits_from(name) }
+
+  // No entry is credited for more than its amount.
+  claim every name, total in @credited {
+    @ledger.find(name) is some(at)
+      and @ledger.changes[at].is_purchase()
+      and total <= @ledger.changes[at].spent
+  }
+
   claim every pub method { identical(@contract, old @contract) }
   claim every pub method {
     if fails { identical(self, old self) }
@@ -97,7 +106,6 @@ pub fn Account.award(edit self, name: Str, price: Amount, cause: Cause = :risk(:
   prove budgeted <= @unawarded.values().sum() and @unsettled.values().sum() >= 0
   @ledger.post(Change { name, budgeted, spent: price, reason: :cause(cause) })
   _ = @unawarded.swap_remove(name)
-  @subcontracts[name] = price
 }
 
 // Replaces an allowance with its real price, and moves the ceiling by the difference.
@@ -143,21 +151,50 @@ pub fn Account.add_cost(edit self, name: Str, amount: Amount, cause: Cause, from
   @ledger.post(Change { name, budgeted: 0, spent: amount, reason: :cause(cause), fund })
 }
 
-// Takes an amount off an awarded subcontract, as for work that's deleted or done more cheaply.
+// Takes an amount off an award, a cost or a settled allowance, as for deleted work or a refund.
+// `subcontract` is the name of that entry, whichever kind it is.
 pub fn Account.add_credit(edit self, name: Str, amount: Amount, cause: Cause, subcontract: Str)
     fails Refusal {
-  claim if succeeds { (old self).can_add(name, amount) }
+  claim if succeeds {
+    (old self).can_add(name, amount) and (old self).can_credit(subcontract, amount)
+  }
+
+  claim if (old self).can_add(name, amount)
+      and (old self).can_credit(subcontract, amount)
+      and amount <= (old @ledger).position().reimbursed {
+    succeeds
+  }
+
   claim if succeeds {
     @ledger.changes
-      == old @ledger.changes + [Change { name, budgeted: 0, spent: -amount, reason: :cause(cause) }]
+      == old @ledger.changes + [
+        Change {
+          name,
+          budgeted: 0,
+          spent: -amount,
+          reason: :cause(cause),
+          credit_from: subcontract,
+        },
+      ]
   }
 
   @check_open()
   if @is_taken(name) { fail Refusal.name_taken(name) }
-  left = @subcontracts.get(subcontract) else fail Refusal.no_such_subcontract(subcontract)
+  if @unawarded.has(subcontract) { fail Refusal.no_such_subcontract(subcontract) }
+  at = @ledger.find(subcontract) else fail Refusal.nothing_to_credit(subcontract)
+  if not @ledger.changes[at].is_purchase() { fail Refusal.nothing_to_credit(subcontract) }
+  earlier = @credited.get(subcontract) else 0
+  left = @ledger.changes[at].spent - earlier
   if amount > left { fail Refusal.credit_too_large(left) }
-  @ledger.post(Change { name, budgeted: 0, spent: -amount, reason: :cause(cause) })
-  @subcontracts[subcontract] = left - amount
+  @ledger.post(Change {
+    name,
+    budgeted: 0,
+    spent: -amount,
+    reason: :cause(cause),
+    credit_from: subcontract,
+  })
+
+  @credited[subcontract] = earlier + amount
 }
 
 // Moves an amount from one fund to another, or all that the first holds if that's less.
@@ -257,6 +294,14 @@ pub spec fn Account.can_enter(self, name: Str, amount: Amount) -> Bool {
 // The same, for an entry that can't have the name of a budget line or an allowance either.
 pub spec fn Account.can_add(self, name: Str, amount: Amount) -> Bool {
   not @contract.budget.has(name) and not @contract.allowances.has(name) and @can_enter(name, amount)
+}
+
+// The entry is an award, a cost or a settled allowance, and has this much left after its credits.
+pub spec fn Account.can_credit(self, entry: Str, amount: Amount) -> Bool {
+  @ledger.find(entry) is some(at)
+    and @ledger.changes[at].reason is :settled_allowance | :cause(_)
+    and @ledger.changes[at].credit_from is none
+    and @ledger.credits_from(entry) + amount <= @ledger.changes[at].spent
 }
 
 fn Account.check_open(self) {

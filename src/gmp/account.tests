@@ -56,6 +56,16 @@ test "credits can't come to more than their subcontract" {
   expect job.statement().spent == 0
 }
 
+test "a cost of nothing can be credited, but a credit of nothing or a move can't" {
+  var job = clinic()
+  job.add_cost("free", 0, :risk(:weather))
+  job.add_credit("nil", 0, :risk(:weather), "free")
+  job.release("spare", 5, :weather, "general")
+  for entry in ["nil", "spare", "self"] {
+    expect job.add_credit("self", 0, :risk(:weather), entry) fails :nothing_to_credit(_)
+  }
+}
+
 test "the owner isn't given back more than the owner paid" {
   var job = clinic()
   job.award("steel", 5000)

@@ -90,6 +90,13 @@ pub proof fn a_risk_is_netted_over_the_job(job: Account, count: Size, risk: Risk
   }
 }
 
+pub proof fn no_entry_is_credited_for_more_than_its_amount(job: Account, at: Size) {
+  require at < job.ledger.changes.size
+
+  spec entry = job.ledger.changes[at]
+  claim 0 <= job.ledger.credits_from(entry.name) <= max(entry.spent, 0)
+}
+
 // The two jobs differ only in which funds their costs name, if any.
 pub proof fn naming_funds_never_moves_the_ceiling_or_the_fee(job: Account, other: Account) {
   require identical(job.contract, other.contract)

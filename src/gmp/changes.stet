@@ -7,7 +7,8 @@ pub data Change {
   budgeted: Amount,  // the budget line or allowance that this replaces, or 0
   spent: Usd,        // negative for a credit
   reason: Reason,
-  fund: Size? = none,  // the fund that a cost names, by its place in the contract
+  fund: Size? = none,         // the fund that a cost names, by its place in the contract
+  credit_from: Text? = none,  // the entry that a credit comes off
 }
 
 // A fund is given by its place in the contract. What's asked is kept, and not what moved, since a
@@ -22,6 +23,11 @@ pub type Reason =
 // A change that only moves money that the job already has.
 internal fn Change.unpriced(name: Str, reason: Reason) -> Change {
   Change { name, budgeted: 0, spent: 0, reason }
+}
+
+// Whether this is an award, a cost or a settled allowance, which are what a credit can come off.
+pub fn Change.is_purchase(self) -> Bool {
+  @reason is :settled_allowance | :cause(_) and @credit_from is none
 }
 
 // What a transfer or a release asks to move, or 0.

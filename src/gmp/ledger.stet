@@ -43,6 +43,11 @@ pub fn Ledger.position(self) -> read Position { @positions[@changes.size] }
 
 pub fn Ledger.is_closed(self) -> Bool { @changes.last() is some(last) and last.reason is :closeout }
 
+// The total of the credits that have come off an entry.
+pub spec fn Ledger.credits_from(self, name: Str) -> Usd {
+  @changes.sum(change => if change.credit_from == name { -change.spent } else { 0 })
+}
+
 pub fn Ledger.routing(self, at: Size) -> Routing {
   require at < @changes.size
   claim never panics

@@ -35,7 +35,7 @@ pub Refusal is Shown {
       :already_settled(name) => "{name} has already been settled"
       :no_such_subcontract(name) => "no subcontract has been awarded for {name}"
       :nothing_to_credit(name) => "no award, cost or settled allowance is named {name}"
-      :credit_too_large(left) => "only {left.text().with_commas()} is left of that subcontract"
+      :credit_too_large(left) => "only {left.text().with_commas()} is left to credit"
       :same_fund(name) => "{name} can't transfer to itself"
       :no_such_entry(name) => "no award, cost or credit named {name} has been entered"
       :allowance_has_no_cause(name) => "{name} is an allowance, so it has no cause to change"

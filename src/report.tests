@@ -779,3 +779,24 @@ test "a refund repays the last listed fund first, whichever its cost named" with
 
   expect bearers_of(report, "insurance") == "a fund -10.00; b fund -20.00"
 }
+
+test "a revision shows that a fund will no longer repay the contractor" with scenarios {
+  job = """
+    budget a 1,000
+    fund general 0 excludes rework
+    savings to general
+    cost storm 100 weather
+    award a 900
+    """
+
+  new_cause = "reclassify storm rework"
+  revision = worked([job, new_cause])[0]
+  expect revision[2..7].all(row => row[3] == "0.00")
+  expect revision[6..] == [
+    ["  Contractor absorbs", "100.00", "100.00", "0.00"],
+    ["  Funds would repay at closeout", "100.00", "0.00", "-100.00"],
+  ]
+
+  expect stated(worked([job, "close final"]), final_price_label) == 1040
+  expect stated(worked([job, new_cause, "close final"]), final_price_label) == 965
+}

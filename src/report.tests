@@ -1,6 +1,7 @@
 // Reads back what the real command prints, for drawn jobs and for some that were worked by hand.
 import server/scenarios { run_command }
 import ./drawn_journals { Style, figure, word_for }
+import ./gmp/account { Account }
 import ./gmp/causes { Risk }
 import ./gmp/drawn_jobs { Draw }
 import ./main
@@ -237,6 +238,45 @@ test "the entries that a revision lists account for all of its change" (draw: Dr
 
     // What the ceiling and the contractor take on, contingency and savings are spared.
     expect owner_savings + contractor_savings == ceiling - fee + absorbed
+  }
+}
+
+// What the owner would pay in costs if the job dropped all that's still to buy, and closed.
+fn costs_once_closed(take job: Account) -> Usd {
+  signed = job.contract
+  for line, _ in signed.budget {
+    if job.ledger.find(line) is none { job.award(line, 0, :approved_scope) }
+  }
+
+  for item, _ in signed.allowances {
+    if job.ledger.find(item) is none { job.settle(item, 0) }
+  }
+
+  if not job.ledger.is_closed() { job.close("end") }
+  job.statement().reimbursed
+}
+
+// A row that isn't printed shows no change.
+fn change_shown(revision: Section, label: Str) -> Usd {
+  revision.filter(row => row[0].trim() == label).sum(row => amount_in(row[3]))
+}
+
+test "a revision shows any change in the costs that the owner will pay in the end" (draw: Draw)
+    with scenarios {
+  var job = drawn_jobs.open(draw.terms()), changes = List<Usd>()
+  for event in draw.events() {
+    before = job
+    revision = drawn_jobs.enter(edit job, event) catch _ { continue }
+    if revision is not none {
+      changes.push(costs_once_closed(job) - costs_once_closed(before))
+    }
+  }
+
+  report = printed_for(drawn_journals.write(draw, :plain).text)
+  for at, change in changes {
+    expect change_shown(report[at], "Funds would repay at closeout")
+        - change_shown(report[at], "Contractor absorbs")
+      == change
   }
 }
 

@@ -123,7 +123,9 @@ and what's set aside isn't touched, so release any savings that should pay befor
 left is split as before, and the statement calls it "Final savings".
 
 Until then, "of which funds would repay at closeout" is what closing would repay from today's
-balances. It's `repayable` in the library's statement, and no other figure anticipates it.
+balances. It's `repayable` in the library's statement, and no other figure anticipates it. So a new
+cause can change the final price through that alone, and every revision has the row "Funds would repay
+at closeout".
 
 Closing is refused while a budget line is unawarded or an allowance is unsettled. After it, every
 event is refused except `approve` and `reclassify`, which replay the closeout too.

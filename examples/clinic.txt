@@ -1,10 +1,11 @@
 Reclassified rock from site_condition to approved_scope
-                              Before         After      Change
-  Ceiling               3,491,800.00  3,606,200.00  114,400.00
-  Fee                     134,300.00    138,700.00    4,400.00
-  Owner's savings               0.00     58,500.00   58,500.00
-  Contractor's savings          0.00     19,500.00   19,500.00
-  Contractor absorbs      114,250.40     82,250.40  -32,000.00
+                                       Before         After      Change
+  Ceiling                        3,491,800.00  3,606,200.00  114,400.00
+  Fee                              134,300.00    138,700.00    4,400.00
+  Owner's savings                        0.00     58,500.00   58,500.00
+  Contractor's savings                   0.00     19,500.00   19,500.00
+  Contractor absorbs               114,250.40     82,250.40  -32,000.00
+  Funds would repay at closeout          0.00          0.00        0.00
   rock   was  general fund 110,000.00
          now  ceiling 110,000.00
   storm  was  general fund 23,000.00; contractor 32,000.00

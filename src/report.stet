@@ -29,6 +29,7 @@ fn revision_section(revision: Revision, funds: [Fund]) -> Text {
     comparison("Owner's savings", before.owner_savings, after.owner_savings),
     comparison("Contractor's savings", before.contractor_savings, after.contractor_savings),
     comparison("Contractor absorbs", before.absorbed, after.absorbed),
+    comparison("Funds would repay at closeout", before.repayable, after.repayable),
   ]
 
   var moves = List<List<Text>>()

@@ -58,6 +58,7 @@ fn expected_revision(job: Job, revision: Revision) -> Section {
     ("  Owner's savings", before.owner_savings, after.owner_savings),
     ("  Contractor's savings", before.contractor_savings, after.contractor_savings),
     ("  Contractor absorbs", before.absorbed, after.absorbed),
+    ("  Funds would repay at closeout", before.repayable, after.repayable),
   ] {
     rows.push(labeled(label, [was, now, now - was]))
   }
@@ -222,14 +223,14 @@ test "the printed parts add up to their totals" (draw: Draw) with scenarios {
 test "the entries that a revision lists account for all of its change" (draw: Draw) with scenarios {
   for section in printed_for(drawn_journals.write(draw, :plain).text) {
     if not section[0][0].starts_with("Reclassified") { continue }
-    for row in section[2..7] {
+    for row in section[2..8] {
       expect amount_in(row[1]) + amount_in(row[3]) == amount_in(row[2])
     }
 
     [ceiling, fee, owner_savings, contractor_savings, absorbed] =
       section[2..7].map(row => amount_in(row[3])) else never
 
-    moves = section[7..].chunks(2).map(pair => (pair[0][2], pair[1][1]))
+    moves = section[8..].chunks(2).map(pair => (pair[0][2], pair[1][1]))
     for (was, now) in moves { expect was != now and total_in(was) == total_in(now) }
     expect moves.sum(((was, now)) => total_in(now, "ceiling") - total_in(was, "ceiling"))
       == ceiling - fee
@@ -377,7 +378,7 @@ test "dropped work offsets an unapproved extra, until the owner approves the dro
   expect stated(report, "Ceiling") == 1040.03
 
   approved = worked([sign_for_canopy, "approve canopy"])
-  expect approved[0][7..] == [
+  expect approved[0][8..] == [
     ["  canopy", "was", "savings -900.00"],
     ["    now", "ceiling -900.00"],
     ["  sign", "was", "savings 200.00"],
@@ -481,7 +482,7 @@ test "a release finds nothing once its savings turn out to be dropped work" with
     "reclassify a unapproved_scope",
   ])
 
-  expect report[0][7..] == [["  r", "was", "g fund -40.00; savings 40.00"], ["    now", "nobody"]]
+  expect report[0][8..] == [["  r", "was", "g fund -40.00; savings 40.00"], ["    now", "nobody"]]
   expect bearers_of(report, "r") == "nobody (40.00 short)"
   expect stated(report, "of which dropped without approval") == 40
 }
@@ -548,7 +549,7 @@ test "a new cause replays a transfer and the closeout" with scenarios {
     "reclassify x design_gap",
   ])
 
-  expect report[0][7..] == [
+  expect report[0][8..] == [
     ["  x", "was", "contractor 70.00"],
     ["    now", "design fund 70.00"],
     ["  t", "was", "design fund 80.00; general fund -80.00"],
@@ -594,7 +595,7 @@ test "closing doesn't repay unapproved scope, which can still be approved" with 
   expect stated(report, final_price_label) == 965
 
   approved = worked([job, "approve sign"])
-  expect approved[0][7..]
+  expect approved[0][8..]
     == [["  sign", "was", "savings 300.00; contractor 200.00"], ["    now", "ceiling 500.00"]]
   expect (stated(approved, "Ceiling"), stated(approved, absorbed_label)) == (1560, 0)
   expect stated(approved, final_price_label) == 1185
@@ -693,7 +694,7 @@ test "a replay asks the named fund again" with scenarios {
     "reclassify rock approved_scope",
   ])
 
-  expect report[0][7..] == [
+  expect report[0][8..] == [
     ["  rock", "was", "b fund 50.00"],
     ["    now", "ceiling 50.00"],
     ["  storm", "was", "a fund 30.00"],
@@ -780,7 +781,7 @@ test "an overrun takes back only its own risk's savings, in a replay too" with s
   expect stated(report, price_label) == 2257
 
   revised = worked([job, "reclassify a design_gap"])
-  expect revised[0][7..] == [
+  expect revised[0][8..] == [
     ["  gap", "was", "design fund 30.00"],
     ["    now", "general fund 30.00"],
     ["  b", "was", "design fund 70.00; general fund 80.00"],

@@ -130,6 +130,34 @@ test "a credit is refused unless it fits in an award, a cost or a settled allowa
   })
 }
 
+fn pasted_twice(extra: Str) -> Text {
+  "fund g 100\ncost storm 30 weather\ncost storm{extra} 30 weather"
+}
+
+test "an invisible character can't get a pasted cost charged twice" with scenarios {
+  with_tool(() => {
+    expect_refusal(pasted_twice("\u{200e}"), "it has an invisible character, U+200E")
+    expect_refusal(pasted_twice("\u{200b}"), "it has an invisible character, U+200B")
+    expect_refusal(pasted_twice("\u{ad}"), "it has an invisible character, U+00AD")
+    expect_refusal(pasted_twice("\u{feff}"), "it has an invisible character, U+FEFF")
+  })
+}
+
+test "a name may have the invisible characters that real ones need, and a comment any"
+    with scenarios {
+  lines = each(
+    pasted_twice("\u{200c}"),
+    pasted_twice("\u{fe0f}"),
+    "fund g 100\ncost storm 30 weather\ncost hail 30 weather # no\u{200e}te",
+  )
+
+  with_tool(() => {
+    run = run_command("", input: signed + lines)
+    expect run.exit_code == 0
+    expect run.stdout.lines().has("g      100.00        0.00   0.00  60.00    40.00")
+  })
+}
+
 type StrayByte = u8 where it >= 0x80
 
 test "a byte that isn't UTF-8 is reported with its line, wherever it is" (

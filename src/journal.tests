@@ -188,3 +188,85 @@ fn first_complaint(text: Str) -> BadLine? {
   _ = read(text) catch complaint { return complaint }
   none
 }
+
+// Default_Ignorable_Code_Point, from Unicode's own data. Each range has its first and last code.
+const ignorable: List<(Int, Int)> = [
+  (0xad, 0xad),
+  (0x34f, 0x34f),
+  (0x61c, 0x61c),
+  (0x115f, 0x1160),
+  (0x17b4, 0x17b5),
+  (0x180b, 0x180f),
+  (0x200b, 0x200f),
+  (0x202a, 0x202e),
+  (0x2060, 0x206f),
+  (0x3164, 0x3164),
+  (0xfe00, 0xfe0f),
+  (0xfeff, 0xfeff),
+  (0xffa0, 0xffa0),
+  (0xfff0, 0xfff8),
+  (0x1bca0, 0x1bca3),
+  (0x1d173, 0x1d17a),
+  (0xe0000, 0xe0fff),
+]
+
+// The two joiners, and Unicode's Variation_Selector.
+const needed: List<(Int, Int)> = [
+  (0x200c, 0x200d),
+  (0x180b, 0x180d),
+  (0x180f, 0x180f),
+  (0xfe00, 0xfe0f),
+  (0xe0100, 0xe01ef),
+]
+
+fn is_in(ranges: [(Int, Int)], code: Int) -> Bool {
+  ranges.any(((first, last)) => first <= code <= last)
+}
+
+fn invisible_on(number: Int, code: Int) -> BadLine {
+  BadLine { number, message: "it has an invisible character, U+{code.hex(4).upper_ascii()}" }
+}
+
+test "a name can have no invisible character but those that real names need" {
+  signed = "contract fee 5% contractor_share 25%\n"
+  for (first, last) in ignorable {
+    for code in first..=last + 1 {
+      complaint = first_complaint(signed + "cost a{Char(u32(code))}b 1 weather")
+      if code <= last and not is_in(needed, code) {
+        expect complaint == invisible_on(2, code)
+      } else {
+        expect complaint is none
+      }
+    }
+  }
+}
+
+test "an invisible character is refused anywhere but in a comment" (
+  draw: Draw,
+  row: u8,
+  column: u8,
+  range: u8,
+) {
+  code = ignorable[Int(range) % ignorable.size].0
+  if is_in(needed, code) { return }
+  written = drawn_journals.write(draw, :plain)
+  var lines = written.text.lines().map(line => "{line} # a note")
+  at = Int(row) % lines.size
+  place = Int(column) % (lines[at].size + 1)
+  is_in_comment = lines[at][..place].has('#')
+  lines[at].insert(place, "{Char(u32(code))}")
+  text = "\u{feff}" + lines.join("\n")
+  if is_in_comment {
+    expect read(text) == written.job
+  } else {
+    expect first_complaint(text) == invisible_on(at + 1, code)
+  }
+}
+
+test "the first invisible character is reported, unless an earlier line has a mistake" {
+  expect complaint("cost a\u{200d}\u{2060} 1\u{ad} weather\ncost b\u{200e} 1 weather")
+    == "8: it has an invisible character, U+2060"
+  expect complaint("\u{feff}") == "8: it has an invisible character, U+FEFF"
+  expect complaint("award glass 1\ncost b\u{200e} 1 weather")
+    == "8: there's no budget line named glass"
+}

@@ -17,6 +17,12 @@ entry, the funds and a statement. [clinic.txt](examples/clinic.txt) is what it p
 A journal has the `contract` line, then the contract's other terms, and then events in the order that
 they happened. A name is one word. A word that begins with `#` starts a comment.
 
+Outside a comment, a line is refused if it has an invisible character, one that Unicode calls default
+ignorable, and the refusal gives the first one's code, as in "U+200E". U+200C, U+200D and variation
+selectors are allowed, since real names need them, and so is a byte order mark that starts the journal.
+That has a limit: those characters, and letters that look alike, still make different names. And the
+library takes other programs' names as they're given.
+
 | Term | Meaning |
 |-|-|
 | `contract fee 4% contractor_share 25%` | The fee, and the contractor's share of the savings |
@@ -218,8 +224,8 @@ memory. Whether an entry's cause is the true one is up to whoever enters it.
   places and amounts up to the limit, and some go on to close. Examples check a contract's refusals.
 - That `Risk` lists the risks in the order given above.
 - The journal. On the same drawn jobs, it has to give the account that the library's calls give, or
-  name the line that the library refuses. Drawn cases check line endings and bytes that aren't UTF-8,
-  and examples check malformed lines.
+  name the line that the library refuses. Drawn cases check line endings, invisible characters and
+  bytes that aren't UTF-8, and examples check malformed lines.
 - The report. On those jobs, each figure that the command prints has to be the library's, under the
   right label, and the printed parts have to add up to their totals. Examples check the layout and the
   exit codes.

@@ -1,5 +1,6 @@
 // Reads a journal, which has a contract and then the job's events, one to a line, and enters it in
 // an account. README.md describes the lines.
+import unicode
 import ./gmp/account { Account, Revision }
 import ./gmp/contingency { FundTerms }
 import ./gmp/contract { Contract }
@@ -65,9 +66,32 @@ fn is_unusual_break(char: Char) -> Bool {
   char is '\u{b}' | '\u{c}' | '\u{85}' | '\u{2028}' | '\u{2029}'
 }
 
+// Such a character could make two names that look the same. Real names need the two joiners and the
+// variation selectors.
+fn is_needlessly_invisible(char: Char) -> Bool {
+  unicode.is_default_ignorable(char)
+    and char is not '\u{200c}' | '\u{200d}'
+    and not is_variation_selector(char)
+}
+
+fn is_variation_selector(char: Char) -> Bool {
+  char is '\u{180b}'..='\u{180d}' | '\u{180f}' | '\u{fe00}'..='\u{fe0f}' | '\u{e0100}'..='\u{e01ef}'
+}
+
+fn Line.check_visible(self) {
+  for word in @words {
+    for char in word.chars {
+      if not is_needlessly_invisible(char) { continue }
+      code = Int(char).hex(4).upper_ascii()
+      fail BadLine { number: @number, message: "it has an invisible character, U+{code}" }
+    }
+  }
+}
+
 fn is_term(word: Str) -> Bool { Verb.from_name(word) is some(verb) and verb.is_term }
 
 fn on_line<T>(line: Line, action: fn() -> T fails Malformed | Refusal) -> T {
+  line.check_visible()
   action() catch e {
     message = match e {
       Malformed(malformed) => malformed.message

@@ -85,14 +85,23 @@ allowance is its real price. Give a plain refund on an allowance the cause `appr
 it's all the owner's. With a risk as its cause, it would repay that risk or be shared as savings.
 
 An approved credit lowers the ceiling by its whole amount, even if the contractor absorbed part of that
-work, and it's refused if it would give the owner back more than the owner has paid. So cancel an award
-that ran over by two credits. The first takes back the overrun for the award's own cause, and the
-second takes the budget line off the ceiling:
+work. A credit is refused if it would give the owner back more than the owner has paid. And a credit
+leaves the award's own overrun or saving with the award's cause. So to take a whole award back, whether
+it came in over or under budget, reclassify it to the credit's cause, and then credit its whole price.
+This cancels one, and leaves a ceiling and a price of 0.00:
+
+    budget steel 900
+    award steel 600
+    reclassify steel approved_scope               # ceiling -300.00
+    credit cancel 600 approved_scope from steel   # ceiling -600.00
+
+And this replaces a subcontractor that defaults:
 
     budget steel 900
     award steel 1,000
-    credit over 100 buyout from steel             # contractor -100.00
-    credit cancel 900 approved_scope from steel   # ceiling -900.00
+    reclassify steel sub_default                  # contractor 100.00
+    credit gone 1,000 sub_default from steel      # savings -900.00; contractor -100.00
+    cost redo 1,000 sub_default                   # savings 900.00; contractor 100.00
 
 ## Naming a fund
 

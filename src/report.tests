@@ -426,6 +426,33 @@ test "two credits cancel an award that ran over" with scenarios {
   for label in ["Ceiling", absorbed_label, price_label] { expect stated(report, label) == 0 }
 }
 
+test "an award is cancelled by giving it the credit's cause, and crediting its price"
+    with scenarios {
+  award = "budget steel 900\naward steel 600"
+  credit = "credit cancel 600 approved_scope from steel"
+  expect stated(worked([award, credit]), price_label) == 87
+
+  report = worked([award, "reclassify steel approved_scope", credit])
+  expect bearers_of(report, "steel") == "ceiling -300.00"
+  expect bearers_of(report, "cancel") == "ceiling -600.00"
+  expect (stated(report, "Ceiling"), stated(report, price_label)) == (0, 0)
+}
+
+test "a defaulted award that ran over is taken back the same way" with scenarios {
+  report = worked([
+    "budget steel 900",
+    "award steel 1,000",
+    "reclassify steel sub_default",
+    "credit gone 1,000 sub_default from steel",
+    "cost redo 1,000 sub_default",
+  ])
+
+  expect bearers_of(report, "steel") == "contractor 100.00"
+  expect bearers_of(report, "gone") == "savings -900.00; contractor -100.00"
+  expect bearers_of(report, "redo") == "savings 900.00; contractor 100.00"
+  expect (stated(report, absorbed_label), stated(report, price_label)) == (100, 936)
+}
+
 test "moved money pays later costs on its new fund's terms, and repays nobody" with scenarios {
   report = worked([
     "fund design 100 excludes weather",

@@ -1,11 +1,6 @@
 # Notes
 
 ## Open questions for the owner
-- What should happen when a cost names a fund that excludes its cause? The ticket has the named fund
-  pay first, but rule 3 forbids that here, so rule 3 wins. The cost is accepted, that fund pays
-  nothing, and the others pay in their listed order. The report doesn't flag it, so the balances can
-  differ from a signed request. The cost keeps the name, which counts again if it's reclassified to a
-  risk that the fund covers. Would you rather have such a cost, or such a new cause, refused?
 - Should rule 16 also cover a saving that repays the savings fund for a draw? It's taken to mean one
   that counts wholly as "Savings in", since an overrun takes back only those. So with `fund design 100`,
   `fund general 100`, `savings to general` and `cost a 100 rework from general`, a saving of 100 for
@@ -46,6 +41,8 @@
 - An entry keeps its place when it's reclassified or approved. To withdraw an approval, reclassify it.
 - A cost's fund has to be one of the contract's, even while the cost is a scope change. No event
   changes or removes it. To correct it, edit the cost's line in the journal.
+- A cost may name a fund that excludes its cause, and the report doesn't flag it. The name counts again
+  if the cost is reclassified to a risk that the fund covers.
 - A transfer, a release or a closeout can't be approved or reclassified. It keeps its place in a
   replay, and a transfer or a release asks again for its whole amount.
 - A transfer or a release is never refused because its source holds too little, or nothing.
@@ -59,6 +56,7 @@
 - An entry or a new cause is refused if, at any point, the owner would have paid less than nothing.
 - A journal's lines end in LF, CR LF or CR. A line with another kind of break in it, such as U+2028, is
   refused, since editors disagree on where it ends.
+- The last line needs no line end, so a journal that's cut short is read as if it were whole.
 - An amount has no sign, at most two places, and commas only between thousands. It may begin with $.
 - A percentage is from 0% to 100%, with at most four places.
 - All of an account's amounts together may be at most 10^16 dollars, so that its totals fit in 64 bits.

@@ -1,5 +1,8 @@
 # Reviews
 
+The owner has decided cases 1 to 11 below. Cases 7, 9, 10 and 11 were fixed, README.md now shows the way
+around 5 and 8, and the rest stay as the program answers them.
+
 ## 2027-01-08, at 9a2aa96: no bug found
 
 ### What I tried

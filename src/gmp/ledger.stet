@@ -99,6 +99,15 @@ internal fn Ledger.post(edit self, change: Change) {
 
   claim if succeeds { @changes == old @changes + [change] } else { identical(self, old self) }
   claim @positions[0] == old @positions[0]
+  claim if succeeds {
+    @position().unbought == (old self).position().unbought - change.budgeted
+  }
+
+  claim every name: Text {
+    @credits_from(name)
+      == (old self).credits_from(name)
+        - if succeeds and change.credit_from == name { change.spent } else { 0 }
+  }
 
   if not @position().has_room_for(change) { fail Refusal.too_much_money }
   @positions.push(step(@position(), change))

@@ -110,6 +110,7 @@ pub fn Position.after(self, change: Change) -> Position {
   claim result.spent == @spent + change.spent
   claim result.unbought == @unbought - change.budgeted
   claim if change.reason is not :cause(_) { result.reimbursed >= @reimbursed + change.spent }
+  claim result.reimbursed >= @reimbursed + min(change.spent, 0)
   claim result.original == @original and result.savings_fund == @savings_fund
   claim result.scope_changes + result.allowance_changes
     == @scope_changes + @allowance_changes + change.ceiling_move()
@@ -187,6 +188,8 @@ fn Position.post(edit self, change: Change) {
       @dropped += saving
     }
     :cause(:risk(risk)) if difference >= 0 => {
+      // The contractor could absorb all of it, and still be within the limit.
+      prove @absorbed_risks.get(risk) + difference <= max_turnover
       used = min(difference, @set_aside_risks.get(risk))
       @set_aside -= used
       @set_aside_risks.add(risk, -used)

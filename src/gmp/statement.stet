@@ -113,6 +113,12 @@ pub proof fn an_overrun_never_adds_savings(position: Position, change: Change, r
       after.savings <= before.savings
     }
   }
+
+  spec later = position.after(change)
+  prove later.set_aside + later.funds.sum(fund => fund.balance)
+      <= position.set_aside + position.funds.sum(fund => fund.balance) by {
+    cases change.reason
+  }
 }
 
 pub proof fn unapproved_scope_leaves_the_contractors_share(

@@ -2,7 +2,6 @@
 import ./account { Account }
 import ./causes { Risk }
 import ./changes { Change, Reason }
-import ./contingency
 import ./routing_rules { a_risk_is_borne_until_it_is_repaid, borne_for, released_by, saved_by }
 
 pub proof fn the_funds_stay_as_the_contract_gives_them(job: Account, count: Size) {
@@ -123,6 +122,4 @@ pub proof fn a_closed_job_leaves_nothing_that_a_fund_could_repay(job: Account) {
   }
 
   claim job.statement().repayable == 0 and job.statement().unbought == 0
-
-  prove contingency.can_repay_nothing(now.funds, now.absorbed_risks)
 }

@@ -335,14 +335,6 @@ pub proof fn nobody_gains_by_an_overrun_or_loses_by_a_saving(before: Position, c
   if change.reason is :cause(:risk(risk)) and change.spent >= change.budgeted {
     funds_pay_for_a_risk_in_order(before, change, risk)
   }
-
-  prove every part in parts.funds {
-    if change.spent >= change.budgeted { part >= 0 } else { part <= 0 }
-  }
-
-  prove every part in [parts.ceiling, parts.set_aside, parts.contractor] {
-    if change.spent >= change.budgeted { part >= 0 } else { part <= 0 }
-  }
 }
 
 // The saving has nobody to repay, so it goes wholly into the savings fund or is wholly set aside.

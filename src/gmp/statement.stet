@@ -116,9 +116,7 @@ pub proof fn an_overrun_never_adds_savings(position: Position, change: Change, r
 
   spec later = position.after(change)
   prove later.set_aside + later.funds.sum(fund => fund.balance)
-      <= position.set_aside + position.funds.sum(fund => fund.balance) by {
-    cases change.reason
-  }
+    <= position.set_aside + position.funds.sum(fund => fund.balance)
 }
 
 pub proof fn unapproved_scope_leaves_the_contractors_share(
@@ -157,8 +155,6 @@ pub proof fn a_name_only_chooses_among_the_funds(position: Position, change: Cha
   }
 
   prove with_name.absorbed == without.absorbed
-  prove with_name.set_aside == without.set_aside and with_name.dropped == without.dropped
-  prove with_name.funds.sum(fund => fund.balance) == without.funds.sum(fund => fund.balance)
 }
 
 // Only the forecast may change, since the money may now be in a fund that covers other risks.

@@ -1,7 +1,7 @@
 #!/bin/sh
 # Runs a job of 100,000 costs through the built program, with 50,000 approvals and one
 # reclassification that replays all of them. Then it closes a job of 25,000 of each kind of move,
-# and replays 100,000 costs that name their fund.
+# replays 100,000 costs that name their fund, and refunds 50,000 costs whose savings are taken back.
 set -eu
 
 awk 'BEGIN {
@@ -57,3 +57,20 @@ awk 'BEGIN {
 grep -Eq '^design .* 40,000\.00 +60,000\.00$' out
 grep -Eq '^general .* 60,000\.00 +0\.00$' out
 test "$(grep -Ec 'now +general fund 1\.00$' out)" = 60000
+
+awk 'BEGIN {
+  print "contract fee 10% contractor_share 25%"
+  print "fund design 100,000 excludes weather"
+  print "fund general 0"
+  print "savings to general"
+  for (i = 0; i < 50000; i++) {
+    print "cost extra" i " 3 approved_scope"
+    print "credit refund" i " 2 sub_default from extra" i
+    print "cost redo" i " 1 sub_default"
+  }
+  print "reclassify redo0 rework"
+}' > job
+
+"$PROGRAM" job > out
+grep -Eq '^design .* 1\.00 +99,999\.00$' out
+grep -Eq '^general +0\.00 +50,001\.00 +0\.00 +0\.00 +50,001\.00$' out

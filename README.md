@@ -211,7 +211,7 @@ These are proved of the library, for every contract and every sequence of calls.
   cause from the start. Its `Revision` has the old and new causes and statements, and lists exactly
   the entries that are now borne differently, in order.
 - **What's accepted.** A refused call changes nothing. A contract's term or an entry is refused in the
-  cases below. The only other that can be refused is a credit for more than the owner has paid so far.
+  cases below. The only other case is a credit for more than the owner has paid, which may be refused.
   - The job is closed, or all the amounts together would be over 10^16 dollars.
   - Its name is taken, or it names a fund that the contract doesn't have.
   - It awards or settles something that the contract doesn't have, or does so a second time.
@@ -244,6 +244,6 @@ memory. Whether an entry's cause is the true one is up to whoever enters it.
 library's other types, such as `Ledger` and `Position`. So the ledger's `routing` and `shortfall` panic
 if they're asked about an entry that isn't there.
 
-A journal of 100,000 costs takes under a second and about 180 MB. Each approval or reclassification
+A journal of 100,000 costs takes under a second and about 200 MB. Each approval or reclassification
 replays everything after its entry, so 10,000 costs that are all approved at the very end take about
 7 seconds, and twice as many take four times as long.

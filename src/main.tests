@@ -158,6 +158,20 @@ test "a name may have the invisible characters that real ones need, and a commen
   })
 }
 
+test "an unusual break is reported ahead of an earlier mistake, but an invisible character isn't"
+    with scenarios {
+  mistake = signed + "award glass 1\n"
+  with_tool(() => {
+    expect run_command("", input: mistake + "# a\u{2028}note") == CommandResult {
+      exit_code: 1,
+      stderr: "gmp: line 3: it has a line break other than LF, CR LF or CR\n",
+    }
+
+    expect run_command("", input: mistake + "cost b\u{200e} 1 weather")
+      == CommandResult { exit_code: 1, stderr: "gmp: line 2: there's no budget line named glass\n" }
+  })
+}
+
 type StrayByte = u8 where it >= 0x80
 
 test "a byte that isn't UTF-8 is reported with its line, wherever it is" (

@@ -868,3 +868,87 @@ test "a revision shows that a fund will no longer repay the contractor" with sce
   expect stated(worked([job, "close final"]), final_price_label) == 1040
   expect stated(worked([job, new_cause, "close final"]), final_price_label) == 965
 }
+
+test "a saving that repays the savings fund isn't taken back" with scenarios {
+  report = worked([
+    "fund design 100\nfund general 100\nsavings to general",
+    "cost a 100 rework from general",
+    "credit k 100 rework from a",
+    "cost b 100 rework",
+  ])
+
+  expect bearers_of(report, "k") == "general fund -100.00"
+  expect bearers_of(report, "b") == "design fund 100.00"
+  expect rows_under(report, "Fund")[1] == ["general", "100.00", "0.00", "0.00", "0.00", "100.00"]
+  expect stated(report, price_label) == 133
+}
+
+test "the closeout takes nothing back from the savings fund" with scenarios {
+  report = worked([
+    "budget a 100\nfund general 0\nfund spare 50 excludes buyout\nsavings to general",
+    "award a 60",
+    "cost storm 40 weather",
+    "cost more 30 buyout",
+    "transfer t 50 from spare to general",
+    "close final",
+  ])
+
+  expect bearers_of(report, "more") == "contractor 30.00"
+  expect bearers_of(report, "final") == "general fund 30.00; contractor -30.00"
+  expect rows_under(report, "Fund")[0] == ["general", "0.00", "40.00", "50.00", "70.00", "20.00"]
+  expect stated(report, final_price_label) == 141
+}
+
+test "a credit keeps its cause when its entry is reclassified" with scenarios {
+  report = worked([
+    "fund g 100",
+    "cost storm 80 weather",
+    "credit refund 30 weather from storm",
+    "reclassify storm approved_scope",
+  ])
+
+  expect rows_under(report, "Entry")[1]
+    == ["refund", "weather", "-30.00", "-30.00", "savings -30.00"]
+  expect report[0][8..] == [
+    ["  storm", "was", "g fund 80.00"],
+    ["    now", "ceiling 80.00"],
+    ["  refund", "was", "g fund -30.00"],
+    ["    now", "savings -30.00"],
+  ]
+
+  expect (stated(report, "Ceiling"), stated(report, price_label)) == (187.20, 89.70)
+}
+
+test "closing can repay less than the funds could, unless a transfer comes first" with scenarios {
+  job = """
+    budget a 1,000
+    fund one 0 excludes rework
+    fund two 0 excludes weather
+    award a 800
+    cost storm 100 weather
+    cost clash 100 design_gap
+    release r 100 from buyout to one
+    release s 100 from buyout to two
+    """
+
+  report = worked([job, "close final"])
+  expect bearers_of(report, "final") == "one fund 100.00; contractor -100.00"
+  expect (stated(report, absorbed_label), stated(report, final_price_label)) == (100, 965)
+
+  helped = worked([job, "transfer t 100 from two to one", "close final"])
+  expect bearers_of(helped, "final") == "one fund 200.00; contractor -200.00"
+  expect (stated(helped, absorbed_label), stated(helped, final_price_label)) == (0, 1040)
+}
+
+test "if a fund and a cost share a name, a cost names the fund and a credit the cost"
+    with scenarios {
+  report = worked([
+    "fund storm 50",
+    "cost storm 30 weather from storm",
+    "credit back 10 weather from storm",
+  ])
+
+  expect bearers_of(report, "storm") == "storm fund 30.00"
+  expect bearers_of(report, "back") == "storm fund -10.00"
+  expect stated(report, price_label) == 29.50
+}

@@ -15,8 +15,9 @@ pub type Risk =
   | rework
   | negligence
 
-// An amount for each risk.
-pub type ByRisk { amounts: [Amount; Risk.all.size] }
+// An amount for each risk. With this bound, adding them up needs no test for overflow.
+pub type ByRisk { amounts: [Bounded; Risk.all.size] }
+type Bounded = Amount where it <= max_turnover
 
 pub fn ByRisk.new() -> ByRisk {
   claim every risk: Risk { result.get(risk) == 0 }
@@ -28,12 +29,31 @@ pub fn ByRisk.get(self, risk: Risk) -> Amount { @amounts[Int(risk)] }
 
 pub spec fn ByRisk.total(self) -> Usd { @amounts.sum() }
 
+// `total` is only for claims, so this is the code's.
+internal fn ByRisk.sum(self) -> Amount {
+  claim result == @total()
+
+  @amounts.sum()
+}
+
+// Since `before`, this risk's amount has risen by this much, and no other has changed.
+internal spec fn ByRisk.has_gained(self, before: ByRisk, risk: Risk, amount: Usd) -> Bool {
+  @total() == before.total() + amount
+    and @get(risk) == before.get(risk) + amount
+    and (every other: Risk { other == risk or @get(other) == before.get(other) })
+    and if amount == 0 { self == before }
+}
+
 internal fn ByRisk.add(edit self, risk: Risk, amount: Usd) {
-  require 0 <= @get(risk) + amount <= max_turnover
-  claim @total() == (old self).total() + amount
-  claim @get(risk) == (old self).get(risk) + amount
-  claim every other: Risk { other == risk or @get(other) == (old self).get(other) }
-  claim if amount == 0 { self == old self }
+  proved require 0 <= @get(risk) + amount <= max_turnover
+  claim @has_gained(old self, risk, amount)
 
   @amounts[Int(risk)] += amount
+}
+
+// Meets an amount from this risk's, as far as that goes, and returns the rest of the amount.
+internal fn ByRisk.use_up(edit self, risk: Risk, amount: Amount) -> Amount {
+  part = min(amount, @get(risk))
+  @add(risk, -part)
+  amount - part
 }

@@ -103,39 +103,61 @@ pub spec fn cover(funds: [Fund], risk: Risk) -> Usd {
   funds.sum(fund => if fund.terms.excludes.has(risk) { 0 } else { fund.balance })
 }
 
-// Takes a risk's savings back from the savings fund, as far as its balance goes, and returns them.
-internal fn take_back(
+// Puts a saving in the savings fund if that covers the risk, and returns what it didn't take.
+// `deposits` is what each risk has put there, and not taken back.
+internal fn top_up(
   edit funds: List<Fund>,
   savings_fund: Size?,
+  edit deposits: ByRisk,
   risk: Risk,
-  wanted: Amount,
+  saving: Amount,
 ) -> Amount {
   proved require if savings_fund is some(at) {
     at < funds.size
-      and wanted <= funds[at].deposited
-      and (wanted == 0 or not funds[at].terms.excludes.has(risk))
+      and deposits.get(risk) <= funds[at].deposited
+      and funds[at].received() + saving <= max_turnover
   }
 
+  spec is_covered = savings_fund is some(at) and not (old funds)[at].terms.excludes.has(risk)
   claim never panics
-  claim result == if savings_fund is some(at) { min(wanted, (old funds)[at].balance) } else { 0 }
-  claim funds.size == (old funds).size
-  claim every at, fund in funds {
-    fund.has_given_back((old funds)[at], if savings_fund == at { result } else { 0 })
+  claim result == if is_covered { 0 } else { saving }
+  claim has_deposited(funds, old funds, savings_fund, risk, saving - result)
+  claim deposits.has_gained(old deposits, risk, saving - result)
+
+  at = savings_fund else return saving
+  if funds[at].terms.excludes.has(risk) { return saving }
+  funds[at].deposit(saving)
+  deposits.add(risk, saving)
+  0
+}
+
+// Meets an overrun from the risk's deposits, as far as the savings fund's balance goes, and returns
+// the rest of the overrun.
+internal fn take_back(
+  edit funds: List<Fund>,
+  savings_fund: Size?,
+  edit deposits: ByRisk,
+  risk: Risk,
+  overrun: Amount,
+) -> Amount {
+  proved require if savings_fund is some(at) {
+    at < funds.size
+      and deposits.get(risk) <= funds[at].deposited
+      and (deposits.get(risk) == 0 or not funds[at].terms.excludes.has(risk))
   }
 
-  claim every at, fund in funds {
-    if fund.terms.excludes.has(risk) { fund.balance == (old funds)[at].balance }
-  }
+  spec wanted = min(overrun, (old deposits).get(risk))
+  spec taken = if savings_fund is some(at) { min(wanted, (old funds)[at].balance) } else { 0 }
+  claim never panics
+  claim result == overrun - taken
+  claim has_deposited(funds, old funds, savings_fund, risk, -taken)
+  claim deposits.has_gained(old deposits, risk, -taken)
 
-  claim cover(funds, risk) == cover(old funds, risk) - result
-  claim funds.sum(fund => fund.balance) == (old funds).sum(fund => fund.balance) - result
-  claim funds.sum(fund => fund.received()) == (old funds).sum(fund => fund.received()) - result
-  claim funds.sum(fund => fund.paid.get(risk)) == (old funds).sum(fund => fund.paid.get(risk))
-
-  at = savings_fund else return 0
-  amount = min(wanted, funds[at].balance)
-  funds[at].deposit(-amount)
-  amount
+  at = savings_fund else return overrun
+  part = min(overrun, min(deposits.get(risk), funds[at].balance))
+  funds[at].deposit(-part)
+  deposits.add(risk, -part)
+  overrun - part
 }
 
 // Draws a cost from the funds, first to last, and returns what none of them could pay.
@@ -315,6 +337,26 @@ internal fn reconcile(edit funds: List<Fund>, edit owed: ByRisk) -> Amount {
   }
 
   repaid
+}
+
+// Since `before`, this much of the risk's savings has gone into the savings fund, or come out if
+// it's negative, and nothing else has changed.
+spec fn has_deposited(
+  funds: [Fund],
+  before: [Fund],
+  savings_fund: Size?,
+  risk: Risk,
+  amount: Usd,
+) -> Bool {
+  funds.size == before.size
+    and cover(funds, risk) == cover(before, risk) + amount
+    and funds.sum(fund => fund.balance) == before.sum(fund => fund.balance) + amount
+    and funds.sum(fund => fund.received()) == before.sum(fund => fund.received()) + amount
+    and funds.sum(fund => fund.paid.get(risk)) == before.sum(fund => fund.paid.get(risk))
+    and every at, fund in funds {
+      fund.has_given_back(before[at], if savings_fund == at { -amount } else { 0 })
+        and if fund.terms.excludes.has(risk) { fund.balance == before[at].balance }
+    }
 }
 
 // No money has come into a fund since `before`, or left it except to pay for a risk.

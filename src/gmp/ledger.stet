@@ -161,6 +161,7 @@ fn replay(take start: Position, changes: [Change]) -> List<Position> {
   }
 
   var positions: List<Position> = [start]
+  positions.reserve(changes.size)
   for at, change in changes {
     invariant every position in positions { position.funds.size == (old start).funds.size }
     invariant positions[at].turnover + changes[at..].sum(later => later.turnover()) <= max_turnover

@@ -15,6 +15,13 @@ internal fn add_turnover(turnover: Amount, amount: Amount) -> Amount? {
   if amount > max_turnover - turnover { none } else { turnover + amount }
 }
 
+// Meets an amount from a balance, as far as that goes, and returns the rest of the amount.
+internal fn use_up(edit balance: Amount, amount: Amount) -> Amount {
+  part = min(amount, balance)
+  balance -= part
+  amount - part
+}
+
 const hundred_percent: Points = 100
 
 pub fn percent_of(amount: Amount, percent: Percent, rounding: Round) -> Amount {

@@ -2,7 +2,7 @@
 import ./causes { ByRisk, Risk }
 import ./changes { Change }
 import ./contingency { Fund, FundTerms }
-import ./money { Amount, Usd, max_turnover }
+import ./money { Amount, Usd, max_turnover, use_up }
 
 // Where the job's money stands between two changes.
 pub type Position {
@@ -106,6 +106,7 @@ pub fn Position.repayable(self) -> Amount {
 pub fn Position.after(self, change: Change) -> Position {
   require @can_take(change)
   claim never panics
+  claim terminates
   claim result.turnover == @turnover + change.turnover()
   claim result.spent == @spent + change.spent
   claim result.unbought == @unbought - change.budgeted
@@ -167,67 +168,43 @@ fn Position.post(edit self, change: Change) {
   claim never panics
   claim if change.reason is :closeout { contingency.can_repay_nothing(@funds, @absorbed_risks) }
 
+  // These arms are the cells of the table in README.md's "Who bears a difference". Each step takes
+  // what it can of the difference, and hands the rest to the next.
   difference = change.difference()
-  var absorbed: Usd = 0
   match change.reason {
     :settled_allowance => @allowance_changes += difference
     :cause(:approved_scope) => @scope_changes += difference
-    :cause(:unapproved_scope) if difference >= 0 => {
-      used = min(difference, @dropped)
-      @set_aside -= used
-      @dropped -= used
-      absorbed = difference - used
-      @unapproved += absorbed
-    }
+    :cause(:unapproved_scope) if difference >= 0 => @unapproved += use_up(edit @dropped, difference)
     // Approval will take this off the ceiling, so no fund may spend it meanwhile.
-    :cause(:unapproved_scope) => {
-      absorbed = -min(-difference, @unapproved)
-      @unapproved += absorbed
-      saving = absorbed - difference
-      @set_aside += saving
-      @dropped += saving
-    }
+    :cause(:unapproved_scope) => @dropped += use_up(edit @unapproved, -difference)
     :cause(:risk(risk)) if difference >= 0 => {
       // The contractor could absorb all of it, and still be within the limit.
       prove @absorbed_risks.get(risk) + difference <= max_turnover
-      used = min(difference, @set_aside_risks.get(risk))
-      @set_aside -= used
-      @set_aside_risks.add(risk, -used)
-      wanted = min(difference, @deposited_risks.get(risk))
-      taken_back = contingency.take_back(edit @funds, @savings_fund, risk, wanted)
-      @deposited_risks.add(risk, -taken_back)
-      rest = difference - used - taken_back
-      absorbed = contingency.draw_named_first(edit @funds, risk, rest, change.fund)
-      @absorbed_risks.add(risk, absorbed)
+      var rest = @set_aside_risks.use_up(risk, difference)
+      rest = contingency.take_back(edit @funds, @savings_fund, edit @deposited_risks, risk, rest)
+      rest = contingency.draw_named_first(edit @funds, risk, rest, change.fund)
+      @absorbed_risks.add(risk, rest)
     }
     // The contractor is the last to pay for a risk, and so the first to be repaid.
     :cause(:risk(risk)) => {
-      absorbed = -min(-difference, @absorbed_risks.get(risk))
-      @absorbed_risks.add(risk, absorbed)
-      saving = contingency.repay(edit @funds, risk, absorbed - difference)
-      if @savings_fund is some(at) and not @funds[at].terms.excludes.has(risk) {
-        @funds[at].deposit(saving)
-        @deposited_risks.add(risk, saving)
-      } else {
-        @set_aside += saving
-        @set_aside_risks.add(risk, saving)
-      }
+      var rest = @absorbed_risks.use_up(risk, -difference)
+      rest = contingency.repay(edit @funds, risk, rest)
+      rest = contingency.top_up(edit @funds, @savings_fund, edit @deposited_risks, risk, rest)
+      @set_aside_risks.add(risk, rest)
     }
     :transfer(asked, from, to) => contingency.transfer(edit @funds, asked, from, to)
-    :release(asked, risk, to) => {
-      moved = min(asked, @set_aside_risks.get(risk))
-      @set_aside -= moved
-      @set_aside_risks.add(risk, -moved)
-      @funds[to].move(moved)
-    }
-    :closeout => absorbed = -contingency.reconcile(edit @funds, edit @absorbed_risks)
+    :release(asked, risk, to) => @funds[to].move(asked - @set_aside_risks.use_up(risk, asked))
+    :closeout => _ = contingency.reconcile(edit @funds, edit @absorbed_risks)
   }
 
   @unbought -= change.budgeted
   @spent += change.spent
   @turnover += change.spent.abs() + change.asked()
-  @absorbed += absorbed
-  @reimbursed += change.spent - absorbed
+
+  // The totals are worked out from their parts, so no arm has to keep them in step.
+  @set_aside = @dropped + @set_aside_risks.sum()
+  @absorbed = @unapproved + @absorbed_risks.sum()
+  @reimbursed = @spent - @absorbed
 }
 
 // A routing is read from the balances, so it can't disagree with them.

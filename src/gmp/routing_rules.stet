@@ -135,6 +135,12 @@ pub proof fn a_saving_repays_the_contractor_and_then_the_funds(
         every later in at + 1..after.funds.size { after.funds[later].paid.get(risk) == 0 }
       }
   }
+
+  claim every at, fund in after.funds {
+    every other: Risk {
+      other == risk or fund.paid.get(other) == before.funds[at].paid.get(other)
+    }
+  }
 }
 
 pub spec fn has_savings_fund_for(position: Position, risk: Risk) -> Bool {
@@ -224,10 +230,18 @@ pub proof fn a_change_is_booked_to_its_own_risk(before: Position, change: Change
 
   spec after = before.after(change)
   claim after.absorbed_risks.get(other) == before.absorbed_risks.get(other)
-    and after.set_aside_risks.get(other).units
-      == before.set_aside_risks.get(other).units - released_by(before, change, other)
-    and after.deposited_risks.get(other) == before.deposited_risks.get(other)
-    and every at, fund in after.funds { fund.paid.get(other) == before.funds[at].paid.get(other) }
+  claim after.set_aside_risks.get(other).units
+    == before.set_aside_risks.get(other).units - released_by(before, change, other)
+  claim after.deposited_risks.get(other) == before.deposited_risks.get(other)
+  claim every at, fund in after.funds { fund.paid.get(other) == before.funds[at].paid.get(other) }
+
+  if change.reason is :cause(:risk(risk)) {
+    if change.spent >= change.budgeted {
+      funds_pay_for_a_risk_in_order(before, change, risk)
+    } else {
+      a_saving_repays_the_contractor_and_then_the_funds(before, change, risk)
+    }
+  }
 }
 
 // What the contractor and the funds have paid for a risk and not been repaid, in cents.

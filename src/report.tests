@@ -1,35 +1,13 @@
 // Reads back what the real command prints, for drawn jobs and for some that were worked by hand.
-import server/scenarios { run_command }
+import server/scenarios
 import ./drawn_journals { Style, figure, word_for }
 import ./gmp/account { Account }
 import ./gmp/causes { Risk }
 import ./gmp/drawn_jobs { Draw }
-import ./main
-
-// A line's cells. The first keeps the line's indentation, which shows what it's a part of.
-type Row = List<Text>
-type Section = List<Row>
-
-fn sections_of(report: Str) -> List<Section> {
-  report.split_text("\n\n").map(section => section.lines().map(line => cells_of(line)))
-}
-
-fn cells_of(line: Str) -> Row {
-  var cells = line.split_text("  ").filter(cell => not cell.is_blank()).map(cell => "{cell.trim()}")
-  indent = min(line.size - line.trim_start().size, 4)
-  cells[0].insert(0, " ".repeat(indent))
-  cells
-}
-
-fn printed_for(journal_text: Str) -> List<Section> {
-  var report = ""
-  scenarios.run(main.main, autostart: false, () => {
-    run = run_command("", input: journal_text)
-    expect (run.exit_code, run.stderr) == (0, "")
-    report = run.stdout
-  })
-
-  sections_of(report)
+import ./printed_reports {
+  Comparison, Row, Section, absorbed_label, amount_in, balances_in, bearers_of, final_price_label,
+  final_savings_label, price_label, printed_for, repayable_label, revisions_in, rows_under,
+  savings_label, stated, statement_in, total_in, unapproved_label, worked,
 }
 
 fn labeled(label: Str, amounts: [Usd]) -> Row {
@@ -105,11 +83,6 @@ fn expected_funds(job: Job) -> Section {
   rows
 }
 
-const savings_label = "Savings, if the rest goes to budget"
-const price_label = "Owner's final price, on the same basis"
-const final_savings_label = "Final savings"
-const final_price_label = "Owner's final price"
-
 fn labels_for(is_closed: Bool) -> (Str, Str) {
   if is_closed { (final_savings_label, final_price_label) } else { (savings_label, price_label) }
 }
@@ -161,31 +134,9 @@ test "each printed figure is the library's, under its own label" (draw: Draw, st
 }
 
 // From here on, only the printed text is looked at, as by a reader with a calculator.
-fn amount_in(cell: Str) -> Usd {
-  Usd.read(cell.replace(",", "")) else panic("{cell} isn't a figure")
-}
-
-// Adds up the parts of a cell such as "ceiling 1.00; contractor 2.00" whose bearer begins as given.
-fn total_in(cell: Str, bearer: Str = "") -> Usd {
-  (routing, _) = cell.cut_text(" (")
-  if routing == "nobody" { return 0 }
-  parts = routing.split_text("; ").filter(part => part.starts_with(bearer))
-  parts.sum(part => amount_in(part.cut_last(' ').1 else ""))
-}
-
-fn rows_under(sections: [Section], heading: Str) -> List<Row> {
-  section = sections.first_where(section => section[0][0] == heading) else return []
-  section[1..]
-}
-
-fn stated(sections: [Section], label: Str) -> Usd {
-  rows = sections.last_items(4).flat_map(section => section)
-  amount_in((rows.first_where(row => row[0].trim() == label) else panic("no {label}"))[1])
-}
-
 test "the printed parts add up to their totals" (draw: Draw) with scenarios {
   report = printed_for(drawn_journals.write(draw, :plain).text)
-  for section in report.last_items(4) {
+  for section in statement_in(report) {
     parts = section[1..].filter(row => not row[0].starts_with("    "))
     expect parts.sum(row => amount_in(row[1])) == amount_in(section[0][1])
   }
@@ -221,24 +172,21 @@ test "the printed parts add up to their totals" (draw: Draw) with scenarios {
 }
 
 test "the entries that a revision lists account for all of its change" (draw: Draw) with scenarios {
-  for section in printed_for(drawn_journals.write(draw, :plain).text) {
-    if not section[0][0].starts_with("Reclassified") { continue }
-    for row in section[2..8] {
-      expect amount_in(row[1]) + amount_in(row[3]) == amount_in(row[2])
+  for revision in revisions_in(printed_for(drawn_journals.write(draw, :plain).text)) {
+    for row in revision.figures { expect row.before + row.change == row.after }
+
+    cost_ceiling = revision.figure("Ceiling").change - revision.figure("Fee").change
+    absorbed = revision.figure("Contractor absorbs").change
+    entries = revision.rerouted
+    for (_, was, now) in entries { expect was != now and total_in(was) == total_in(now) }
+    for (bearer, change) in [("ceiling", cost_ceiling), ("contractor", absorbed)] {
+      expect entries.sum(((_, was, now)) => total_in(now, bearer) - total_in(was, bearer)) == change
     }
 
-    [ceiling, fee, owner_savings, contractor_savings, absorbed] =
-      section[2..7].map(row => amount_in(row[3])) else never
-
-    moves = section[8..].chunks(2).map(pair => (pair[0][2], pair[1][1]))
-    for (was, now) in moves { expect was != now and total_in(was) == total_in(now) }
-    expect moves.sum(((was, now)) => total_in(now, "ceiling") - total_in(was, "ceiling"))
-      == ceiling - fee
-    expect moves.sum(((was, now)) => total_in(now, "contractor") - total_in(was, "contractor"))
-      == absorbed
-
     // What the ceiling and the contractor take on, contingency and savings are spared.
-    expect owner_savings + contractor_savings == ceiling - fee + absorbed
+    expect revision.figure("Owner's savings").change
+        + revision.figure("Contractor's savings").change
+      == cost_ceiling + absorbed
   }
 }
 
@@ -257,11 +205,6 @@ fn costs_once_closed(take job: Account) -> Usd {
   job.statement().reimbursed
 }
 
-// A row that isn't printed shows no change.
-fn change_shown(revision: Section, label: Str) -> Usd {
-  revision.filter(row => row[0].trim() == label).sum(row => amount_in(row[3]))
-}
-
 test "a revision shows any change in the costs that the owner will pay in the end" (draw: Draw)
     with scenarios {
   var job = drawn_jobs.open(draw.terms()), changes = List<Usd>()
@@ -273,26 +216,15 @@ test "a revision shows any change in the costs that the owner will pay in the en
     }
   }
 
-  report = printed_for(drawn_journals.write(draw, :plain).text)
+  revisions = revisions_in(printed_for(drawn_journals.write(draw, :plain).text))
   for at, change in changes {
-    expect change_shown(report[at], "Funds would repay at closeout")
-        - change_shown(report[at], "Contractor absorbs")
+    expect revisions[at].figure("Funds would repay at closeout").change
+        - revisions[at].figure("Contractor absorbs").change
       == change
   }
 }
 
-// The rest are the owner's worked cases, which all have these rates.
-fn worked(lines: [Str]) -> List<Section> {
-  printed_for("contract fee 4% contractor_share 25%\n" + lines.join("\n"))
-}
-
-fn bearers_of(report: [Section], name: Str) -> Text {
-  (rows_under(report, "Entry").first_where(row => row[0] == name) else panic("no {name}"))[4]
-}
-
-const absorbed_label = "Absorbed by the contractor"
-const unapproved_label = "of which unapproved scope"
-const repayable_label = "of which funds would repay at closeout"
+// The rest are the owner's worked cases.
 
 test "a defaulted subcontract's credit offsets its replacement, in either order" with scenarios {
   credit = "credit gone 900 sub_default from steel"
@@ -304,7 +236,7 @@ test "a defaulted subcontract's credit offsets its replacement, in either order"
   expect (stated(report, "Ceiling"), stated(report, price_label)) == (936, 936)
 
   swapped = worked(["budget steel 900", "award steel 900", replacement, credit])
-  expect swapped.last_items(4) == report.last_items(4)
+  expect statement_in(swapped) == statement_in(report)
 }
 
 test "a low award offsets a high one, in either order" with scenarios {
@@ -315,7 +247,7 @@ test "a low award offsets a high one, in either order" with scenarios {
   expect stated(report, price_label) == 2_080_000
 
   swapped = worked([budget, "award b 1,100,000", "award a 900,000"])
-  expect swapped.last_items(4) == report.last_items(4)
+  expect statement_in(swapped) == statement_in(report)
 }
 
 test "an overrun uses its own risk's savings before a fund, and no other risk's" with scenarios {
@@ -378,11 +310,9 @@ test "dropped work offsets an unapproved extra, until the owner approves the dro
   expect stated(report, "Ceiling") == 1040.03
 
   approved = worked([sign_for_canopy, "approve canopy"])
-  expect approved[0][8..] == [
-    ["  canopy", "was", "savings -900.00"],
-    ["    now", "ceiling -900.00"],
-    ["  sign", "was", "savings 200.00"],
-    ["    now", "contractor 200.00"],
+  expect revisions_in(approved)[0].rerouted == [
+    ("canopy", "savings -900.00", "ceiling -900.00"),
+    ("sign", "savings 200.00", "contractor 200.00"),
   ]
 
   expect (stated(approved, "Ceiling"), stated(approved, "Fee")) == (104.03, 4)
@@ -509,7 +439,7 @@ test "a release finds nothing once its savings turn out to be dropped work" with
     "reclassify a unapproved_scope",
   ])
 
-  expect report[0][8..] == [["  r", "was", "g fund -40.00; savings 40.00"], ["    now", "nobody"]]
+  expect revisions_in(report)[0].rerouted == [("r", "g fund -40.00; savings 40.00", "nobody")]
   expect bearers_of(report, "r") == "nobody (40.00 short)"
   expect stated(report, "of which dropped without approval") == 40
 }
@@ -576,13 +506,10 @@ test "a new cause replays a transfer and the closeout" with scenarios {
     "reclassify x design_gap",
   ])
 
-  expect report[0][8..] == [
-    ["  x", "was", "contractor 70.00"],
-    ["    now", "design fund 70.00"],
-    ["  t", "was", "design fund 80.00; general fund -80.00"],
-    ["    now", "design fund 30.00; general fund -30.00"],
-    ["  final", "was", "general fund 70.00; contractor -70.00"],
-    ["    now", "nobody"],
+  expect revisions_in(report)[0].rerouted == [
+    ("x", "contractor 70.00", "design fund 70.00"),
+    ("t", "design fund 80.00; general fund -80.00", "design fund 30.00; general fund -30.00"),
+    ("final", "general fund 70.00; contractor -70.00", "nobody"),
   ]
 
   expect bearers_of(report, "t") == "design fund 30.00; general fund -30.00 (50.00 short)"
@@ -622,8 +549,8 @@ test "closing doesn't repay unapproved scope, which can still be approved" with 
   expect stated(report, final_price_label) == 965
 
   approved = worked([job, "approve sign"])
-  expect approved[0][8..]
-    == [["  sign", "was", "savings 300.00; contractor 200.00"], ["    now", "ceiling 500.00"]]
+  expect revisions_in(approved)[0].rerouted
+    == [("sign", "savings 300.00; contractor 200.00", "ceiling 500.00")]
   expect (stated(approved, "Ceiling"), stated(approved, absorbed_label)) == (1560, 0)
   expect stated(approved, final_price_label) == 1185
   expect rows_under(approved, final_savings_label) == [
@@ -643,10 +570,6 @@ test "the forecast is given before the job can close, and counts a fund's money 
 
   expect (stated(report, absorbed_label), stated(report, repayable_label)) == (65, 40)
   expect stated(report, savings_label) == 40
-}
-
-fn balances_in(report: [Section]) -> List<Usd> {
-  rows_under(report, "Fund").map(row => amount_in(row[5]))
 }
 
 test "a named fund pays for that one cost" with scenarios {
@@ -721,12 +644,8 @@ test "a replay asks the named fund again" with scenarios {
     "reclassify rock approved_scope",
   ])
 
-  expect report[0][8..] == [
-    ["  rock", "was", "b fund 50.00"],
-    ["    now", "ceiling 50.00"],
-    ["  storm", "was", "a fund 30.00"],
-    ["    now", "b fund 30.00"],
-  ]
+  expect revisions_in(report)[0].rerouted
+    == [("rock", "b fund 50.00", "ceiling 50.00"), ("storm", "a fund 30.00", "b fund 30.00")]
 
   expect balances_in(report) == [100, 20]
   expect stated(report, final_price_label) == 118
@@ -808,11 +727,9 @@ test "an overrun takes back only its own risk's savings, in a replay too" with s
   expect stated(report, price_label) == 2257
 
   revised = worked([job, "reclassify a design_gap"])
-  expect revised[0][8..] == [
-    ["  gap", "was", "design fund 30.00"],
-    ["    now", "general fund 30.00"],
-    ["  b", "was", "design fund 70.00; general fund 80.00"],
-    ["    now", "design fund 100.00; general fund 50.00"],
+  expect revisions_in(revised)[0].rerouted == [
+    ("gap", "design fund 30.00", "general fund 30.00"),
+    ("b", "design fund 70.00; general fund 80.00", "design fund 100.00; general fund 50.00"),
   ]
 
   expect rows_under(revised, "Fund")[1] == ["general", "200.00", "30.00", "0.00", "50.00", "180.00"]
@@ -858,12 +775,11 @@ test "a revision shows that a fund will no longer repay the contractor" with sce
     """
 
   new_cause = "reclassify storm rework"
-  revision = worked([job, new_cause])[0]
-  expect revision[2..7].all(row => row[3] == "0.00")
-  expect revision[6..] == [
-    ["  Contractor absorbs", "100.00", "100.00", "0.00"],
-    ["  Funds would repay at closeout", "100.00", "0.00", "-100.00"],
-  ]
+  revision = revisions_in(worked([job, new_cause]))[0]
+  expect revision.figures.filter(row => row.change != 0)
+    == [Comparison { label: "Funds would repay at closeout", before: 100, after: 0, change: -100 }]
+  absorbed = revision.figure("Contractor absorbs")
+  expect (absorbed.before, absorbed.after) == (100, 100) and revision.rerouted.is_empty()
 
   expect stated(worked([job, "close final"]), final_price_label) == 1040
   expect stated(worked([job, new_cause, "close final"]), final_price_label) == 965
@@ -909,12 +825,8 @@ test "a credit keeps its cause when its entry is reclassified" with scenarios {
 
   expect rows_under(report, "Entry")[1]
     == ["refund", "weather", "-30.00", "-30.00", "savings -30.00"]
-  expect report[0][8..] == [
-    ["  storm", "was", "g fund 80.00"],
-    ["    now", "ceiling 80.00"],
-    ["  refund", "was", "g fund -30.00"],
-    ["    now", "savings -30.00"],
-  ]
+  expect revisions_in(report)[0].rerouted
+    == [("storm", "g fund 80.00", "ceiling 80.00"), ("refund", "g fund -30.00", "savings -30.00")]
 
   expect (stated(report, "Ceiling"), stated(report, price_label)) == (187.20, 89.70)
 }

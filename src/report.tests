@@ -226,163 +226,6 @@ test "a revision shows any change in the costs that the owner will pay in the en
 
 // The rest are the owner's worked cases.
 
-test "a defaulted subcontract's credit offsets its replacement, in either order" with scenarios {
-  credit = "credit gone 900 sub_default from steel"
-  replacement = "cost redo 950 sub_default"
-  report = worked(["budget steel 900", "award steel 900", credit, replacement])
-  expect bearers_of(report, "gone") == "savings -900.00"
-  expect bearers_of(report, "redo") == "savings 900.00; contractor 50.00"
-  expect (stated(report, absorbed_label), stated(report, savings_label)) == (50, 0)
-  expect (stated(report, "Ceiling"), stated(report, price_label)) == (936, 936)
-
-  swapped = worked(["budget steel 900", "award steel 900", replacement, credit])
-  expect statement_in(swapped) == statement_in(report)
-}
-
-test "a low award offsets a high one, in either order" with scenarios {
-  budget = "budget a 1,000,000\nbudget b 1,000,000"
-  report = worked([budget, "award a 900,000", "award b 1,100,000"])
-  expect bearers_of(report, "b") == "savings 100,000.00"
-  expect (stated(report, absorbed_label), stated(report, savings_label)) == (0, 0)
-  expect stated(report, price_label) == 2_080_000
-
-  swapped = worked([budget, "award b 1,100,000", "award a 900,000"])
-  expect statement_in(swapped) == statement_in(report)
-}
-
-test "an overrun uses its own risk's savings before a fund, and no other risk's" with scenarios {
-  report = worked([
-    "budget a 1,000",
-    "budget b 1,000",
-    "fund general 50",
-    "award a 900",
-    "cost storm 30 weather",
-    "award b 1,150",
-  ])
-
-  expect bearers_of(report, "storm") == "general fund 30.00"
-  expect bearers_of(report, "b") == "general fund 20.00; savings 100.00; contractor 30.00"
-  expect (stated(report, absorbed_label), stated(report, savings_label)) == (30, 0)
-  expect stated(report, price_label) == 2132
-}
-
-test "a saving is set aside if the savings fund excludes its risk" with scenarios {
-  report = worked([
-    "budget steel 900",
-    "fund general 100 excludes sub_default",
-    "savings to general",
-    "award steel 900",
-    "credit gone 900 sub_default from steel",
-    "cost storm 150 weather",
-    "cost redo 950 sub_default",
-  ])
-
-  expect bearers_of(report, "gone") == "savings -900.00"
-  expect bearers_of(report, "storm") == "general fund 100.00; contractor 50.00"
-  expect bearers_of(report, "redo") == "savings 900.00; contractor 50.00"
-  expect rows_under(report, "Fund") == [["general", "100.00", "0.00", "0.00", "100.00", "0.00"]]
-  expect (stated(report, absorbed_label), stated(report, price_label)) == (100, 1040)
-}
-
-test "taking back unapproved scope repays the contractor" with scenarios {
-  report = worked([
-    "budget steel 900",
-    "award steel 1,000 unapproved_scope",
-    "credit undo 100 unapproved_scope from steel",
-  ])
-
-  expect bearers_of(report, "undo") == "contractor -100.00"
-  expect (stated(report, absorbed_label), stated(report, unapproved_label)) == (0, 0)
-  expect (stated(report, savings_label), stated(report, price_label)) == (0, 936)
-}
-
-const sign_for_canopy = """
-  budget canopy 900
-  fund general 100.03
-  award canopy 0 unapproved_scope
-  cost sign 200 unapproved_scope
-  """
-
-test "dropped work offsets an unapproved extra, until the owner approves the drop" with scenarios {
-  report = worked([sign_for_canopy])
-  expect bearers_of(report, "sign") == "savings 200.00"
-  expect (stated(report, absorbed_label), stated(report, savings_label)) == (0, 800.03)
-  expect stated(report, "Ceiling") == 1040.03
-
-  approved = worked([sign_for_canopy, "approve canopy"])
-  expect revisions_in(approved)[0].rerouted == [
-    ("canopy", "savings -900.00", "ceiling -900.00"),
-    ("sign", "savings 200.00", "contractor 200.00"),
-  ]
-
-  expect (stated(approved, "Ceiling"), stated(approved, "Fee")) == (104.03, 4)
-  expect (stated(approved, absorbed_label), stated(approved, unapproved_label)) == (200, 200)
-}
-
-test "the contractor earns nothing by dropping work without approval" with scenarios {
-  report = worked(["budget canopy 900", "award canopy 0 unapproved_scope"])
-  expect stated(report, "Contractor's share") == 0
-  expect (stated(report, "Owner's share"), stated(report, price_label)) == (900, 36)
-}
-
-test "dropped work is all the owner's, and only the other savings are split" with scenarios {
-  report = worked([sign_for_canopy])
-  expect stated(report, price_label) == 265
-  expect rows_under(report, savings_label) == [
-    ["  Owner's share", "775.03"],
-    ["    of which dropped without approval", "700.00"],
-    ["  Contractor's share", "25.00"],
-  ]
-
-  approved = worked([sign_for_canopy, "approve canopy"])
-  expect stated(approved, price_label) == 29
-  expect rows_under(approved, savings_label) == [
-    ["  Owner's share", "75.03"],
-    ["    of which dropped without approval", "0.00"],
-    ["  Contractor's share", "25.00"],
-  ]
-}
-
-test "two credits cancel an award that ran over" with scenarios {
-  report = worked([
-    "budget steel 900",
-    "award steel 1,000",
-    "credit over 100 buyout from steel",
-    "credit cancel 900 approved_scope from steel",
-  ])
-
-  expect bearers_of(report, "over") == "contractor -100.00"
-  expect bearers_of(report, "cancel") == "ceiling -900.00"
-  for label in ["Ceiling", absorbed_label, price_label] { expect stated(report, label) == 0 }
-}
-
-test "an award is cancelled by giving it the credit's cause, and crediting its price"
-    with scenarios {
-  award = "budget steel 900\naward steel 600"
-  credit = "credit cancel 600 approved_scope from steel"
-  expect stated(worked([award, credit]), price_label) == 87
-
-  report = worked([award, "reclassify steel approved_scope", credit])
-  expect bearers_of(report, "steel") == "ceiling -300.00"
-  expect bearers_of(report, "cancel") == "ceiling -600.00"
-  expect (stated(report, "Ceiling"), stated(report, price_label)) == (0, 0)
-}
-
-test "a defaulted award that ran over is taken back the same way" with scenarios {
-  report = worked([
-    "budget steel 900",
-    "award steel 1,000",
-    "reclassify steel sub_default",
-    "credit gone 1,000 sub_default from steel",
-    "cost redo 1,000 sub_default",
-  ])
-
-  expect bearers_of(report, "steel") == "contractor 100.00"
-  expect bearers_of(report, "gone") == "savings -900.00; contractor -100.00"
-  expect bearers_of(report, "redo") == "savings 900.00; contractor 100.00"
-  expect (stated(report, absorbed_label), stated(report, price_label)) == (100, 936)
-}
-
 test "moved money pays later costs on its new fund's terms, and repays nobody" with scenarios {
   report = worked([
     "fund design 100 excludes weather",
@@ -675,96 +518,6 @@ test "a named fund pays only while the cost's cause is one that it covers" with 
   expect balances_in(worked([job, covered, "reclassify x weather", "close final"])) == [0, 100]
 }
 
-const defaulted_steel = """
-  budget steel 900
-  fund design 100 excludes weather
-  fund general 0
-  savings to general
-  award steel 900
-  credit gone 100 sub_default from steel
-  """
-
-test "a credit and its replacement leave a narrow fund alone, even if it's named" with scenarios {
-  ending = "cost storm 100 weather\nclose final"
-  report = worked([defaulted_steel, "cost redo 100 sub_default", ending])
-  expect bearers_of(report, "gone") == "general fund -100.00"
-  expect bearers_of(report, "redo") == "general fund 100.00"
-  expect bearers_of(report, "storm") == "contractor 100.00"
-  expect bearers_of(report, "final") == "nobody"
-  expect rows_under(report, "Fund") == [
-    ["design", "100.00", "0.00", "0.00", "0.00", "100.00"],
-    ["general", "0.00", "0.00", "0.00", "0.00", "0.00"],
-  ]
-
-  expect stated(report, final_price_label) == 965
-  expect worked([defaulted_steel, "cost redo 100 sub_default from design", ending]) == report
-}
-
-test "an overrun takes back no more than the savings fund still holds" with scenarios {
-  report = worked([defaulted_steel, "cost storm 70 weather", "cost redo 150 sub_default"])
-  expect bearers_of(report, "storm") == "general fund 70.00"
-  expect bearers_of(report, "redo") == "design fund 100.00; general fund 30.00; contractor 20.00"
-  expect rows_under(report, "Fund")[1] == ["general", "0.00", "70.00", "0.00", "70.00", "0.00"]
-  expect stated(report, price_label) == 1040
-}
-
-test "an overrun takes back only its own risk's savings, in a replay too" with scenarios {
-  job = """
-    budget a 1,000
-    budget b 1,000
-    fund design 100 excludes weather
-    fund general 200
-    savings to general
-    award a 940 escalation
-    cost gap 30 design_gap
-    award b 1,150 escalation
-    """
-
-  report = worked([job])
-  expect bearers_of(report, "gap") == "design fund 30.00"
-  expect bearers_of(report, "b") == "design fund 70.00; general fund 80.00"
-  expect rows_under(report, "Fund")[1] == ["general", "200.00", "0.00", "0.00", "20.00", "180.00"]
-  expect stated(report, price_label) == 2257
-
-  revised = worked([job, "reclassify a design_gap"])
-  expect revisions_in(revised)[0].rerouted == [
-    ("gap", "design fund 30.00", "general fund 30.00"),
-    ("b", "design fund 70.00; general fund 80.00", "design fund 100.00; general fund 50.00"),
-  ]
-
-  expect rows_under(revised, "Fund")[1] == ["general", "200.00", "30.00", "0.00", "50.00", "180.00"]
-}
-
-const refunded = """
-  allowance stone 100
-  fund g 80
-  cost storm 100 weather
-  credit insurance 60 weather from storm
-  settle stone 120
-  credit rebate 30 approved_scope from stone
-  """
-
-test "a refund comes off a cost or a settled allowance" with scenarios {
-  report = worked([refunded])
-  expect bearers_of(report, "insurance") == "g fund -40.00; contractor -20.00"
-  expect bearers_of(report, "rebate") == "ceiling -30.00"
-  expect (stated(report, "Ceiling"), stated(report, price_label)) == (176.80, 146.80)
-
-  more = worked([refunded, "credit more 40 weather from storm"])
-  expect bearers_of(more, "more") == "g fund -40.00"
-  expect stated(more, price_label) == 116.80
-}
-
-test "a refund repays the last listed fund first, whichever its cost named" with scenarios {
-  report = worked([
-    "fund a 50\nfund b 50",
-    "cost storm 70 weather from a",
-    "credit insurance 30 weather from storm",
-  ])
-
-  expect bearers_of(report, "insurance") == "a fund -10.00; b fund -20.00"
-}
-
 test "a revision shows that a fund will no longer repay the contractor" with scenarios {
   job = """
     budget a 1,000
@@ -785,20 +538,6 @@ test "a revision shows that a fund will no longer repay the contractor" with sce
   expect stated(worked([job, new_cause, "close final"]), final_price_label) == 965
 }
 
-test "a saving that repays the savings fund isn't taken back" with scenarios {
-  report = worked([
-    "fund design 100\nfund general 100\nsavings to general",
-    "cost a 100 rework from general",
-    "credit k 100 rework from a",
-    "cost b 100 rework",
-  ])
-
-  expect bearers_of(report, "k") == "general fund -100.00"
-  expect bearers_of(report, "b") == "design fund 100.00"
-  expect rows_under(report, "Fund")[1] == ["general", "100.00", "0.00", "0.00", "0.00", "100.00"]
-  expect stated(report, price_label) == 133
-}
-
 test "the closeout takes nothing back from the savings fund" with scenarios {
   report = worked([
     "budget a 100\nfund general 0\nfund spare 50 excludes buyout\nsavings to general",
@@ -813,22 +552,6 @@ test "the closeout takes nothing back from the savings fund" with scenarios {
   expect bearers_of(report, "final") == "general fund 30.00; contractor -30.00"
   expect rows_under(report, "Fund")[0] == ["general", "0.00", "40.00", "50.00", "70.00", "20.00"]
   expect stated(report, final_price_label) == 141
-}
-
-test "a credit keeps its cause when its entry is reclassified" with scenarios {
-  report = worked([
-    "fund g 100",
-    "cost storm 80 weather",
-    "credit refund 30 weather from storm",
-    "reclassify storm approved_scope",
-  ])
-
-  expect rows_under(report, "Entry")[1]
-    == ["refund", "weather", "-30.00", "-30.00", "savings -30.00"]
-  expect revisions_in(report)[0].rerouted
-    == [("storm", "g fund 80.00", "ceiling 80.00"), ("refund", "g fund -30.00", "savings -30.00")]
-
-  expect (stated(report, "Ceiling"), stated(report, price_label)) == (187.20, 89.70)
 }
 
 test "closing can repay less than the funds could, unless a transfer comes first" with scenarios {

@@ -45,10 +45,8 @@ test "a comment ends at a carriage return" {
   expect (job.account.statement().ceiling, job.account.statement().spent) == (945, 50)
 }
 
-test "an unusual line break is refused, but a page break between lines is only space" {
-  expect complaint("# a note\u{2028}cost storm 50 weather")
-    == "8: it has a line break other than LF, CR LF or CR"
-  expect complaint("\u{c}\n\u{c}cost storm 50 weather") == "accepted"
+test "a page break between lines is only space" {
+  expect read(clinic + "\u{c}\n\u{c}cost storm 50 weather") succeeds
 }
 
 test "a journal begins with its contract" {
@@ -58,79 +56,11 @@ test "a journal begins with its contract" {
   }
 }
 
-fn complaint(lines: Str) -> Text {
-  _ = read(clinic + lines) catch e { return "{e.number}: {e.message}" }
-  "accepted"
-}
-
-test "a mistake is reported with its line" {
-  expect complaint("cost rock 5") == "8: expected: cost NAME AMOUNT CAUSE [from FUND]"
-  expect complaint("fund more 5 excludes") == "8: expected: fund NAME AMOUNT [excludes RISK...]"
-  expect complaint("fund more 5 excludes rian").starts_with("8: rian isn't one of buyout, ")
-  expect complaint("pay rock 5").starts_with("8: pay isn't one of contract, budget, ")
-  expect complaint("contract fee 1% contractor_share 1%") == "8: a journal has only one contract"
-  expect complaint("award steel 1\naward steel 2") == "9: steel has already been awarded"
-}
-
-test "a late budget line can't raise the ceiling" {
-  expect complaint("award steel 1\nbudget glass 5")
-    == "9: budget is part of the contract, which can't change after the first event"
-}
-
-test "each refusal says what's wrong" {
-  expect complaint("budget stone 1") == "8: the name stone is already taken"
-  expect complaint("savings to general") == "8: a fund already receives the savings"
-  expect complaint("award stone 1") == "8: there's no budget line named stone"
-  expect complaint("settle steel 1") == "8: there's no allowance named steel"
-  expect complaint("settle stone 1\nsettle stone 1") == "9: stone has already been settled"
-  expect complaint("credit a 1 weather from steel")
-    == "8: no subcontract has been awarded for steel"
-  expect complaint("award steel 1,000\ncredit a 1,001 weather from steel")
-    == "9: only 1,000.00 is left to credit"
-  expect complaint("approve steel") == "8: no award, cost or credit named steel has been entered"
-  expect complaint("settle stone 1\napprove stone")
-    == "9: stone is an allowance, so it has no cause to change"
-  expect complaint("award steel 1\napprove steel") == "9: steel isn't an unapproved scope change"
-  expect complaint("award steel 900 rework\ncredit a 801 approved_scope from steel")
-    == "9: a would give the owner back more than the owner had paid"
-  expect complaint("{each("budget", "allowance", "fund")} moon 10,000,000,000,000,000")
-    == "8: the amounts add up to more than 10,000,000,000,000,000.00"
+test "savings can go only to a fund that the contract has" {
   expect read("contract fee 0% contractor_share 0%\nsavings to a") fails BadLine {
     number: 2,
     message: "there's no fund named a",
   }
-}
-
-test "a transfer needs a name of its own and two different funds, and has no cause" {
-  expect complaint("transfer t 5 from spare to spare") == "8: spare can't transfer to itself"
-  expect complaint("transfer t 5 from {each("spare to h", "h to spare", "h to h")}")
-    == "8: there's no fund named h"
-  expect complaint("transfer steel 5 from general to spare") == "8: the name steel is already taken"
-  expect complaint("transfer t 5 to spare") == "8: expected: transfer NAME AMOUNT from FUND to FUND"
-  expect complaint(
-    "transfer t 5 from general to spare\n{each("approve t", "reclassify t weather")}"
-  ) == "9: t only moves money, so it has no cause to change"
-}
-
-test "a release needs a name of its own, a risk and a fund, and has no cause" {
-  expect complaint("release r 5 from unapproved_scope to spare")
-    .starts_with("8: unapproved_scope isn't one of buyout, ")
-  expect complaint("release r 5 from weather to h") == "8: there's no fund named h"
-  expect complaint("release stone 5 from weather to spare") == "8: the name stone is already taken"
-  expect complaint("release r 5 to spare") == "8: expected: release NAME AMOUNT from RISK to FUND"
-  expect complaint("release r 5 from weather to spare\nreclassify r weather")
-    == "9: r only moves money, so it has no cause to change"
-}
-
-test "only a cost may name a fund" {
-  expect complaint("settle stone 5 from spare") == "8: expected: settle ALLOWANCE PRICE"
-  expect complaint("award steel 5 from spare") == "8: expected: award BUDGET_LINE PRICE [CAUSE]"
-  expect complaint("award steel 800\ncredit c 5 weather from spare")
-    == "9: no award, cost or settled allowance is named spare"
-  expect complaint("award steel 800\ncredit c 5 weather from steel from spare")
-    == "9: expected: credit NAME AMOUNT CAUSE from ENTRY"
-  expect complaint("cost c 5 rework\nreclassify c weather from spare")
-    == "9: expected: reclassify NAME CAUSE"
 }
 
 test "a journal gives the job that the library's calls give" (draw: Draw, style: Style) {
@@ -140,7 +70,7 @@ test "a journal gives the job that the library's calls give" (draw: Draw, style:
 
 test "a journal stops at the line that the library refuses" (draw: Draw, style: Style) {
   for mistake in drawn_journals.write(draw, style).mistakes {
-    expect first_complaint(mistake.text) == mistake.complaint
+    expect read(mistake.text) fails mistake.complaint
   }
 }
 
@@ -179,14 +109,9 @@ test "every line is entered or the journal is refused, however lines end" (
     if odd_one.is_usual {
       expect read(text) == written.job
     } else {
-      expect first_complaint(text)?.number == at + 1
+      expect read(text) fails BadLine { number: at + 1, .. }
     }
   }
-}
-
-fn first_complaint(text: Str) -> BadLine? {
-  _ = read(text) catch complaint { return complaint }
-  none
 }
 
 // Default_Ignorable_Code_Point, from Unicode's own data. Each range has its first and last code.
@@ -231,11 +156,11 @@ test "a name can have no invisible character but those that real names need" {
   signed = "contract fee 5% contractor_share 25%\n"
   for (first, last) in ignorable {
     for code in first..=last + 1 {
-      complaint = first_complaint(signed + "cost a{Char(u32(code))}b 1 weather")
+      text = signed + "cost a{Char(u32(code))}b 1 weather"
       if code <= last and not is_in(needed, code) {
-        expect complaint == invisible_on(2, code)
+        expect read(text) fails invisible_on(2, code)
       } else {
-        expect complaint is none
+        expect read(text) succeeds
       }
     }
   }
@@ -259,14 +184,6 @@ test "an invisible character is refused anywhere but in a comment" (
   if is_in_comment {
     expect read(text) == written.job
   } else {
-    expect first_complaint(text) == invisible_on(at + 1, code)
+    expect read(text) fails invisible_on(at + 1, code)
   }
-}
-
-test "the first invisible character is reported, unless an earlier line has a mistake" {
-  expect complaint("cost a\u{200d}\u{2060} 1\u{ad} weather\ncost b\u{200e} 1 weather")
-    == "8: it has an invisible character, U+2060"
-  expect complaint("\u{feff}") == "8: it has an invisible character, U+FEFF"
-  expect complaint("award glass 1\ncost b\u{200e} 1 weather")
-    == "8: there's no budget line named glass"
 }

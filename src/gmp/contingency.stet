@@ -40,30 +40,29 @@ pub fn Fund.available(self, risk: Risk) -> Usd {
   if @terms.excludes.has(risk) { 0 } else { @balance }
 }
 
+internal spec fn Fund.cannot_pay(self, risk: Risk) -> Bool {
+  @terms.excludes.has(risk) or @balance == 0
+}
+
 // Whatever this fund has gained or lost since `before` is booked to the one risk.
 pub spec fn Fund.differs_only_in(self, risk: Risk, before: Fund) -> Bool {
-  @deposited == before.deposited
-    and @moved == before.moved
+  self == Fund { ..before, terms: @terms, paid: @paid, balance: @balance }
     and @paid.get(risk) - before.paid.get(risk) == before.balance - @balance
     and every other: Risk { other == risk or @paid.get(other) == before.paid.get(other) }
 }
 
 // This fund has gained this much since `before`, and has neither paid nor been repaid.
 pub spec fn Fund.has_moved(self, before: Fund, amount: Usd) -> Bool {
-  @balance == before.balance + amount
+  self == Fund { ..before, moved: @moved, balance: @balance }
     and @moved == before.moved + amount
-    and @terms == before.terms
-    and @deposited == before.deposited
-    and @paid == before.paid
+    and @balance == before.balance + amount
 }
 
 // This much of its savings has left this fund since `before`, and nothing else has changed.
 pub spec fn Fund.has_given_back(self, before: Fund, amount: Usd) -> Bool {
-  @balance == before.balance - amount
+  self == Fund { ..before, deposited: @deposited, balance: @balance }
     and @deposited == before.deposited - amount
-    and @terms == before.terms
-    and @moved == before.moved
-    and @paid == before.paid
+    and @balance == before.balance - amount
 }
 
 // Puts savings in, or takes them back if the amount is negative.
@@ -90,12 +89,12 @@ fn Fund.pay(edit self, risk: Risk, cost: Amount) -> Amount {
   cost - part
 }
 
-// Takes back as much of a credit as it has paid for the risk, and returns the rest.
-fn Fund.recover(edit self, risk: Risk, credit: Amount) -> Amount {
-  part = min(credit, @paid.get(risk))
+// Takes as much of a saving as it has paid for the risk, and returns the rest.
+fn Fund.recover(edit self, risk: Risk, saving: Amount) -> Amount {
+  part = min(saving, @paid.get(risk))
   @paid.add(risk, -part)
   @balance += part
-  credit - part
+  saving - part
 }
 
 // The most that the funds together can pay for a risk.
@@ -121,8 +120,11 @@ internal fn top_up(
   spec is_covered = savings_fund is some(at) and not (old funds)[at].terms.excludes.has(risk)
   claim never panics
   claim result == if is_covered { 0 } else { saving }
-  claim has_deposited(funds, old funds, savings_fund, risk, saving - result)
   claim deposits.has_gained(old deposits, risk, saving - result)
+  claim have_saved(funds, old funds, risk, saving - result)
+  claim every at, fund in funds {
+    (old funds)[at].has_given_back(fund, if savings_fund == at { saving - result } else { 0 })
+  }
 
   at = savings_fund else return saving
   if funds[at].terms.excludes.has(risk) { return saving }
@@ -150,8 +152,15 @@ internal fn take_back(
   spec taken = if savings_fund is some(at) { min(wanted, (old funds)[at].balance) } else { 0 }
   claim never panics
   claim result == overrun - taken
-  claim has_deposited(funds, old funds, savings_fund, risk, -taken)
   claim deposits.has_gained(old deposits, risk, -taken)
+  claim have_saved(funds, old funds, risk, -taken)
+  claim every at, fund in funds {
+    fund.has_given_back((old funds)[at], if savings_fund == at { taken } else { 0 })
+  }
+
+  claim every at, fund in funds {
+    if fund.terms.excludes.has(risk) { fund.balance == (old funds)[at].balance }
+  }
 
   at = savings_fund else return overrun
   part = min(overrun, min(deposits.get(risk), funds[at].balance))
@@ -160,62 +169,16 @@ internal fn take_back(
   overrun - part
 }
 
-// Draws a cost from the funds, first to last, and returns what none of them could pay.
-internal fn draw(edit funds: List<Fund>, risk: Risk, cost: Amount) -> Amount {
-  claim result <= cost
-  claim result == max(cost - cover(old funds, risk), 0)
-  claim funds.sum(fund => fund.paid.get(risk))
-    == (old funds).sum(fund => fund.paid.get(risk)) + (cost - result)
-  claim funds.sum(fund => fund.balance) == (old funds).sum(fund => fund.balance) - (cost - result)
-  claim funds.size == (old funds).size
-  claim every at, fund in funds {
-    fund.terms == (old funds)[at].terms and fund.balance <= (old funds)[at].balance
-  }
-
-  claim every at, fund in funds {
-    if fund.terms.excludes.has(risk) { fund.balance == (old funds)[at].balance }
-  }
-
-  claim every at, fund in funds { (old funds)[at].balance - fund.balance <= cost - result }
-
-  // A cost never passes over a fund that could have paid it.
-  claim if result > 0 {
-    every fund in funds { fund.terms.excludes.has(risk) or fund.balance == 0 }
-  }
-
-  claim every at, fund in funds {
-    if fund.balance < (old funds)[at].balance {
-      every earlier in 0..at {
-        funds[earlier].terms.excludes.has(risk) or funds[earlier].balance == 0
-      }
-    }
-  }
-
-  claim every at, fund in funds { fund.differs_only_in(risk, (old funds)[at]) }
-
-  var rest = cost
-  for edit fund in funds { rest = fund.pay(risk, rest) }
-  rest
-}
-
-// Draws a cost from the fund that it names, if any, and then as usual. A fund that excludes the
-// risk pays nothing, even if it's named.
-internal fn draw_named_first(
-  edit funds: List<Fund>,
-  risk: Risk,
-  cost: Amount,
-  named: Size?,
-) -> Amount {
+// Draws a cost from the fund that it names, if any, and then from the others, first to last.
+// Returns what none of them could pay. One that excludes the risk pays nothing, even if it's named.
+internal fn draw(edit funds: List<Fund>, risk: Risk, cost: Amount, named: Size? = none) -> Amount {
   proved require if named is some(at) { at < funds.size }
-  claim result <= cost
-  claim funds.sum(fund => fund.balance) == (old funds).sum(fund => fund.balance) - (cost - result)
-  claim funds.sum(fund => fund.paid.get(risk))
-    == (old funds).sum(fund => fund.paid.get(risk)) + (cost - result)
-  claim funds.sum(fund => fund.received()) == (old funds).sum(fund => fund.received())
   claim result == max(cost - cover(old funds, risk), 0)
+  claim have_paid(funds, old funds, risk, cost - result)
   claim have_only_paid(funds, old funds)
-  claim every at, fund in funds { fund.differs_only_in(risk, (old funds)[at]) }
   claim if cost == 0 { funds == old funds }
+  claim every at, fund in funds { fund.differs_only_in(risk, (old funds)[at]) }
+  claim every at, fund in funds { (old funds)[at].balance - fund.balance <= cost - result }
   claim every at, fund in funds {
     if fund.terms.excludes.has(risk) { fund.balance == (old funds)[at].balance }
   }
@@ -224,38 +187,44 @@ internal fn draw_named_first(
     (old funds)[at].balance - funds[at].balance == min(cost, (old funds)[at].available(risk))
   }
 
+  // Except to reach the fund that it names, a cost never passes over one that could have paid it.
+  claim if result > 0 {
+    every fund in funds { fund.cannot_pay(risk) }
+  }
+
   claim every at, fund in funds {
     if fund.balance < (old funds)[at].balance and named != at {
-      every earlier in 0..at {
-        funds[earlier].terms.excludes.has(risk) or funds[earlier].balance == 0
-      }
+      every earlier in 0..at { funds[earlier].cannot_pay(risk) }
     }
   }
 
-  claim if result > 0 {
-    every fund in funds { fund.terms.excludes.has(risk) or fund.balance == 0 }
+  var rest = if named is some(at) { funds[at].pay(risk, cost) } else { cost }
+  spec start = funds
+  spec left = rest
+  for edit fund in funds { rest = fund.pay(risk, rest) }
+
+  // The prover follows the loop only from where it starts, which is after the named fund has paid.
+  prove rest == max(left - cover(start, risk), 0)
+  prove every at, fund in funds {
+    if fund.balance < start[at].balance {
+      every earlier in 0..at { funds[earlier].cannot_pay(risk) }
+    }
   }
 
-  rest = if named is some(at) { funds[at].pay(risk, cost) } else { cost }
-  draw(edit funds, risk, rest)
+  rest
 }
 
-// Undoes a risk's draws, last fund first, and returns the part of the credit that's left over.
-internal fn repay(edit funds: List<Fund>, risk: Risk, credit: Amount) -> Amount {
-  claim result <= credit
-  claim funds.sum(fund => fund.paid.get(risk))
-    == (old funds).sum(fund => fund.paid.get(risk)) - (credit - result)
-  claim result == max(credit - (old funds).sum(fund => fund.paid.get(risk)), 0)
-  claim if result == credit { funds == old funds }
-  claim funds.sum(fund => fund.balance) == (old funds).sum(fund => fund.balance) + (credit - result)
-  claim funds.size == (old funds).size
+// Undoes a risk's draws, last fund first, and returns the part of the saving that's left over.
+internal fn repay(edit funds: List<Fund>, risk: Risk, saving: Amount) -> Amount {
+  claim result == max(saving - (old funds).sum(fund => fund.paid.get(risk)), 0)
+  claim have_paid(funds, old funds, risk, result - saving)
+  claim if result == saving { funds == old funds }
+  claim every at, fund in funds { fund.differs_only_in(risk, (old funds)[at]) }
   claim every at, fund in funds {
     fund.terms == (old funds)[at].terms and fund.balance >= (old funds)[at].balance
   }
 
-  claim every at, fund in funds { fund.differs_only_in(risk, (old funds)[at]) }
-
-  // A credit never passes over a fund that has paid for the risk.
+  // A saving never passes over a fund that has paid for the risk.
   claim if result > 0 {
     every fund in funds { fund.paid.get(risk) == 0 }
   }
@@ -266,7 +235,7 @@ internal fn repay(edit funds: List<Fund>, risk: Risk, credit: Amount) -> Amount 
     }
   }
 
-  var rest = credit
+  var rest = saving
   for at in reverse 0..funds.size { rest = funds[at].recover(risk, rest) }
   rest
 }
@@ -339,32 +308,29 @@ internal fn reconcile(edit funds: List<Fund>, edit owed: ByRisk) -> Amount {
   repaid
 }
 
-// Since `before`, this much of the risk's savings has gone into the savings fund, or come out if
-// it's negative, and nothing else has changed.
-spec fn has_deposited(
-  funds: [Fund],
-  before: [Fund],
-  savings_fund: Size?,
-  risk: Risk,
-  amount: Usd,
-) -> Bool {
+// Since `before`, the funds together have paid just this much for the risk, or been repaid if it's
+// negative.
+spec fn have_paid(funds: [Fund], before: [Fund], risk: Risk, amount: Usd) -> Bool {
+  funds.size == before.size
+    and funds.sum(fund => fund.paid.get(risk)) == before.sum(fund => fund.paid.get(risk)) + amount
+    and funds.sum(fund => fund.balance) == before.sum(fund => fund.balance) - amount
+    and funds.sum(fund => fund.received()) == before.sum(fund => fund.received())
+}
+
+// Since `before`, the funds together have gained just this much of the risk's savings, or given it
+// back if it's negative.
+spec fn have_saved(funds: [Fund], before: [Fund], risk: Risk, amount: Usd) -> Bool {
   funds.size == before.size
     and cover(funds, risk) == cover(before, risk) + amount
     and funds.sum(fund => fund.balance) == before.sum(fund => fund.balance) + amount
     and funds.sum(fund => fund.received()) == before.sum(fund => fund.received()) + amount
     and funds.sum(fund => fund.paid.get(risk)) == before.sum(fund => fund.paid.get(risk))
-    and every at, fund in funds {
-      fund.has_given_back(before[at], if savings_fund == at { -amount } else { 0 })
-        and if fund.terms.excludes.has(risk) { fund.balance == before[at].balance }
-    }
 }
 
 // No money has come into a fund since `before`, or left it except to pay for a risk.
 pub spec fn have_only_paid(funds: [Fund], before: [Fund]) -> Bool {
   funds.size == before.size and every at, fund in funds {
-    fund.terms == before[at].terms
-      and fund.deposited == before[at].deposited
-      and fund.moved == before[at].moved
+    fund == Fund { ..before[at], paid: fund.paid, balance: fund.balance }
       and fund.balance <= before[at].balance
   }
 }
@@ -398,7 +364,6 @@ pub spec fn has_had_its_turn(funds: [Fund], before: [Fund], risk: Risk, still_ow
 // No fund that has money covers a risk for which the contractor is owed.
 pub spec fn can_repay_nothing(funds: [Fund], owed: ByRisk) -> Bool {
   every risk: Risk {
-    owed.get(risk) == 0
-      or every fund in funds { fund.terms.excludes.has(risk) or fund.balance == 0 }
+    owed.get(risk) == 0 or every fund in funds { fund.cannot_pay(risk) }
   }
 }

@@ -24,20 +24,20 @@ test "a fund that excludes the risk is passed over" {
 
 test "a named fund pays first, and the others pay the rest" {
   var funds = two_funds()
-  expect draw_named_first(edit funds, :design_gap, 20, named: 1) == 0
+  expect draw(edit funds, :design_gap, 20, named: 1) == 0
   expect balances(funds) == [30, 30]
-  expect draw_named_first(edit funds, :design_gap, 30.01, named: 1) == 0
+  expect draw(edit funds, :design_gap, 30.01, named: 1) == 0
   expect balances(funds) == [29.99, 0]
-  expect draw_named_first(edit funds, :design_gap, 30, named: 1) == 0.01
+  expect draw(edit funds, :design_gap, 30, named: 1) == 0.01
 }
 
 test "a named fund that excludes the risk is passed over too" {
   var funds = two_funds()
-  expect draw_named_first(edit funds, :weather, 60, named: 0) == 10
+  expect draw(edit funds, :weather, 60, named: 0) == 10
   expect balances(funds) == [30, 0]
 }
 
-test "a credit repays the last fund first, and only for its own risk" {
+test "a saving repays the last fund first, and only for its own risk" {
   var funds = two_funds()
   expect draw(edit funds, :design_gap, 40) == 0
   expect repay(edit funds, :weather, 5) == 5

@@ -111,7 +111,7 @@ pub fn Position.after(self, change: Change) -> Position {
   claim result.spent == @spent + change.spent
   claim result.unbought == @unbought - change.budgeted
   claim if change.reason is not :cause(_) { result.reimbursed >= @reimbursed + change.spent }
-  claim result.reimbursed >= @reimbursed + min(change.spent, 0)
+  claim result.reimbursed >= @reimbursed + min(change.spent, 0) by { cases change.reason }
   claim result.original == @original and result.savings_fund == @savings_fund
   claim result.scope_changes + result.allowance_changes
     == @scope_changes + @allowance_changes + change.ceiling_move()
@@ -151,9 +151,7 @@ pub fn Position.after(self, change: Change) -> Position {
   claim if result.absorbed > @absorbed {
     match change.reason {
       :cause(:unapproved_scope) => true
-      :cause(:risk(risk)) => every fund in result.funds {
-        fund.terms.excludes.has(risk) or fund.balance == 0
-      }
+      :cause(:risk(risk)) => every fund in result.funds { fund.cannot_pay(risk) }
       else => false
     }
   }
@@ -182,7 +180,7 @@ fn Position.post(edit self, change: Change) {
       prove @absorbed_risks.get(risk) + difference <= max_turnover
       var rest = @set_aside_risks.use_up(risk, difference)
       rest = contingency.take_back(edit @funds, @savings_fund, edit @deposited_risks, risk, rest)
-      rest = contingency.draw_named_first(edit @funds, risk, rest, change.fund)
+      rest = contingency.draw(edit @funds, risk, rest, change.fund)
       @absorbed_risks.add(risk, rest)
     }
     // The contractor is the last to pay for a risk, and so the first to be repaid.

@@ -82,19 +82,19 @@ pub proof fn funds_pay_for_a_risk_in_order(before: Position, change: Change, ris
 
   spec after = before.after(change)
   claim every at, fund in after.funds {
-    fund.balance <= before.funds[at].balance
-      and fund.moved == before.funds[at].moved
-      and fund.paid.get(risk) >= before.funds[at].paid.get(risk)
-      and every other: Risk {
-        other == risk or fund.paid.get(other) == before.funds[at].paid.get(other)
-      }
+    fund.balance <= before.funds[at].balance and fund.moved == before.funds[at].moved
+  }
+
+  claim every at, fund in after.funds { fund.paid.get(risk) >= before.funds[at].paid.get(risk) }
+  claim every at, fund in after.funds {
+    every other: Risk {
+      other == risk or fund.paid.get(other) == before.funds[at].paid.get(other)
+    }
   }
 
   claim every at, fund in after.funds {
     if fund.paid.get(risk) > before.funds[at].paid.get(risk) and change.fund != at {
-      every earlier in 0..at {
-        after.funds[earlier].terms.excludes.has(risk) or after.funds[earlier].balance == 0
-      }
+      every earlier in 0..at { after.funds[earlier].cannot_pay(risk) }
     }
   }
 }

@@ -40,31 +40,6 @@ pub fn Fund.available(self, risk: Risk) -> Usd {
   if @terms.excludes.has(risk) { 0 } else { @balance }
 }
 
-internal spec fn Fund.cannot_pay(self, risk: Risk) -> Bool {
-  @terms.excludes.has(risk) or @balance == 0
-}
-
-// Whatever this fund has gained or lost since `before` is booked to the one risk.
-pub spec fn Fund.differs_only_in(self, risk: Risk, before: Fund) -> Bool {
-  self == Fund { ..before, terms: @terms, paid: @paid, balance: @balance }
-    and @paid.get(risk) - before.paid.get(risk) == before.balance - @balance
-    and every other: Risk { other == risk or @paid.get(other) == before.paid.get(other) }
-}
-
-// This fund has gained this much since `before`, and has neither paid nor been repaid.
-pub spec fn Fund.has_moved(self, before: Fund, amount: Usd) -> Bool {
-  self == Fund { ..before, moved: @moved, balance: @balance }
-    and @moved == before.moved + amount
-    and @balance == before.balance + amount
-}
-
-// This much of its savings has left this fund since `before`, and nothing else has changed.
-pub spec fn Fund.has_given_back(self, before: Fund, amount: Usd) -> Bool {
-  self == Fund { ..before, deposited: @deposited, balance: @balance }
-    and @deposited == before.deposited - amount
-    and @balance == before.balance - amount
-}
-
 // Puts savings in, or takes them back if the amount is negative.
 internal fn Fund.deposit(edit self, amount: Usd) {
   proved require -min(@deposited, @balance) <= amount, @received() + amount <= max_turnover
@@ -95,11 +70,6 @@ fn Fund.recover(edit self, risk: Risk, saving: Amount) -> Amount {
   @paid.add(risk, -part)
   @balance += part
   saving - part
-}
-
-// The most that the funds together can pay for a risk.
-pub spec fn cover(funds: [Fund], risk: Risk) -> Usd {
-  funds.sum(fund => if fund.terms.excludes.has(risk) { 0 } else { fund.balance })
 }
 
 // Puts a saving in the savings fund if that covers the risk, and returns what it didn't take.
@@ -306,6 +276,39 @@ internal fn reconcile(edit funds: List<Fund>, edit owed: ByRisk) -> Amount {
   }
 
   repaid
+}
+
+// The rest of this file defines the words that the claims use. None of it runs.
+
+internal spec fn Fund.cannot_pay(self, risk: Risk) -> Bool {
+  @terms.excludes.has(risk) or @balance == 0
+}
+
+// The most that the funds together can pay for a risk.
+pub spec fn cover(funds: [Fund], risk: Risk) -> Usd {
+  funds.sum(fund => if fund.terms.excludes.has(risk) { 0 } else { fund.balance })
+}
+
+// Whatever this fund has gained or lost since `before` is booked to the one risk. That says
+// nothing of its terms.
+pub spec fn Fund.differs_only_in(self, risk: Risk, before: Fund) -> Bool {
+  self == Fund { ..before, terms: @terms, paid: @paid, balance: @balance }
+    and @paid.get(risk) - before.paid.get(risk) == before.balance - @balance
+    and every other: Risk { other == risk or @paid.get(other) == before.paid.get(other) }
+}
+
+// This fund has gained this much since `before`, and has neither paid nor been repaid.
+pub spec fn Fund.has_moved(self, before: Fund, amount: Usd) -> Bool {
+  self == Fund { ..before, moved: @moved, balance: @balance }
+    and @moved == before.moved + amount
+    and @balance == before.balance + amount
+}
+
+// This much of its savings has left this fund since `before`, and nothing else has changed.
+pub spec fn Fund.has_given_back(self, before: Fund, amount: Usd) -> Bool {
+  self == Fund { ..before, deposited: @deposited, balance: @balance }
+    and @deposited == before.deposited - amount
+    and @balance == before.balance - amount
 }
 
 // Since `before`, the funds together have paid just this much for the risk, or been repaid if it's

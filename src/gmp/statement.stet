@@ -1,8 +1,6 @@
 // The ceiling, the fee and the savings split.
-import ./changes { Change }
 import ./money { Percent, Usd, percent_of }
 import ./routing { Position }
-import ./routing_rules
 
 pub data Rates {
   fee: Percent,               // of the ceiling before the fee
@@ -92,91 +90,5 @@ pub fn Statement.new(position: Position, rates: Rates) -> Statement {
     dropped: position.dropped,
     contractor_savings,
     owner_total: position.reimbursed + position.unbought + fee + contractor_savings,
-  }
-}
-
-pub proof fn other_changes_leave_the_ceiling(position: Position, change: Change, rates: Rates) {
-  require position.cost_ceiling() >= 0, position.can_take(change)
-  require change.reason is not :settled_allowance, change.reason is not :cause(:approved_scope)
-  claim if Statement(position, rates) returns before {
-    if position.after(change) returns next and Statement(next, rates) returns after {
-      after.ceiling == before.ceiling and after.fee == before.fee
-    }
-  }
-}
-
-pub proof fn an_overrun_never_adds_savings(position: Position, change: Change, rates: Rates) {
-  require position.cost_ceiling() >= 0, position.can_take(change)
-  require change.spent >= change.budgeted
-  claim if Statement(position, rates) returns before {
-    if position.after(change) returns next and Statement(next, rates) returns after {
-      after.savings <= before.savings
-    }
-  }
-
-  spec later = position.after(change)
-  prove later.set_aside + later.funds.sum(fund => fund.balance)
-    <= position.set_aside + position.funds.sum(fund => fund.balance)
-}
-
-pub proof fn unapproved_scope_leaves_the_contractors_share(
-  position: Position,
-  change: Change,
-  rates: Rates,
-) {
-  require position.cost_ceiling() >= 0, position.can_take(change)
-  require change.reason is :cause(:unapproved_scope)
-  claim if Statement(position, rates) returns before {
-    if position.after(change) returns next and Statement(next, rates) returns after {
-      after.contractor_savings == before.contractor_savings
-    }
-  }
-}
-
-// Only the forecast may differ, since the money that's left may be in funds that cover other risks.
-pub proof fn a_name_only_chooses_among_the_funds(position: Position, change: Change, rates: Rates) {
-  require position.cost_ceiling() >= 0, position.can_take(change)
-  require change.fund is not none
-  claim if Statement(position.after(Change { ..change, fund: none }), rates) returns unnamed {
-    if Statement(position.after(change), rates) returns named {
-      named == Statement { ..unnamed, repayable: named.repayable }
-    }
-  }
-
-  spec with_name = position.after(change)
-  spec without = position.after(Change { ..change, fund: none })
-  if change.reason is :cause(:risk(risk)) {
-    routing_rules.the_contractor_absorbs_what_the_funds_cannot_pay(position, change, risk)
-    routing_rules.the_contractor_absorbs_what_the_funds_cannot_pay(
-      position,
-      Change { ..change, fund: none },
-      risk,
-    )
-  }
-
-  prove with_name.absorbed == without.absorbed
-}
-
-// Only the forecast may change, since the money may now be in a fund that covers other risks.
-pub proof fn moving_money_leaves_the_statement(position: Position, change: Change, rates: Rates) {
-  require position.cost_ceiling() >= 0, position.can_take(change)
-  require change.reason is :transfer(_, _, _) | :release(_, _, _)
-  claim if Statement(position, rates) returns before {
-    if position.after(change) returns next and Statement(next, rates) returns after {
-      after == Statement { ..before, repayable: after.repayable }
-    }
-  }
-}
-
-// The owner pays for it out of the savings. `other_changes_leave_the_ceiling` covers the rest.
-pub proof fn closing_repays_the_forecast(position: Position, change: Change, rates: Rates) {
-  require position.cost_ceiling() >= 0, position.can_take(change)
-  require change.reason is :closeout
-  claim if Statement(position, rates) returns before {
-    if position.after(change) returns next and Statement(next, rates) returns after {
-      after.absorbed == before.absorbed - before.repayable
-        and after.reimbursed == before.reimbursed + before.repayable
-        and after.savings == before.savings - before.repayable
-    }
   }
 }

@@ -1,3 +1,4 @@
+import ./changes { Change }
 import ./contingency { FundTerms }
 
 fn job(estimates: Usd, contingency: Usd) -> Position {

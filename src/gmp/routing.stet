@@ -227,11 +227,3 @@ pub fn Routing.between(before: Position, after: Position) -> Routing {
     contractor: after.absorbed - before.absorbed,
   }
 }
-
-pub proof fn the_parts_make_the_difference(position: Position, change: Change) {
-  require position.can_take(change)
-  claim if position.after(change) returns next and Routing.between(position, next) returns parts {
-    parts.ceiling + parts.funds.sum() + parts.set_aside + parts.contractor
-      == change.spent - change.budgeted
-  }
-}

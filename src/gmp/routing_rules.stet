@@ -1,10 +1,19 @@
 // The table in README.md's "Who bears a difference", as rules about one change. They hold of every
 // entry in a Ledger, whose claims say that each position comes from the one before by `after`.
+// routing_harms.stet has what no routing may do, whatever the table says.
 import ./causes { Risk }
 import ./changes { Change }
-import ./contingency { has_had_its_turn, have_only_paid, is_booked }
+import ./contingency { cover, has_had_its_turn, have_only_paid, is_booked }
 import ./money { Usd }
 import ./routing { Position, Routing }
+
+pub proof fn the_parts_make_the_difference(position: Position, change: Change) {
+  require position.can_take(change)
+  claim if position.after(change) returns next and Routing.between(position, next) returns parts {
+    parts.ceiling + parts.funds.sum() + parts.set_aside + parts.contractor
+      == change.spent - change.budgeted
+  }
+}
 
 pub proof fn the_owner_alone_bears_approved_scope_and_allowances(before: Position, change: Change) {
   require before.can_take(change)
@@ -108,11 +117,10 @@ pub proof fn the_contractor_absorbs_what_the_funds_cannot_pay(
   require change.reason == :cause(:risk(risk)), change.spent >= change.budgeted
 
   spec after = before.after(change)
-  spec cover =
-    before.funds.sum(fund => if fund.terms.excludes.has(risk) { 0 } else { fund.balance })
-  spec shortfall = max(change.spent - change.budgeted - before.set_aside_risks.get(risk) - cover, 0)
+  spec available = before.set_aside_risks.get(risk) + cover(before.funds, risk)
+  spec shortfall = max(change.spent - change.budgeted - available, 0)
+  claim after.absorbed_risks.get(risk) == before.absorbed_risks.get(risk) + shortfall
   claim after.absorbed == before.absorbed + shortfall
-    and after.absorbed_risks.get(risk) == before.absorbed_risks.get(risk) + shortfall
 }
 
 pub proof fn a_saving_repays_the_contractor_and_then_the_funds(
@@ -284,134 +292,4 @@ pub proof fn a_risk_is_borne_until_it_is_repaid(before: Position, change: Change
     the_rest_of_a_saving_goes_where_the_contract_says(before, change, risk)
     prove borne_for(after, risk) == max(borne_for(before, risk) + difference, 0)
   }
-}
-
-// The rest are the harms that no routing may do, whatever the table says.
-pub proof fn savings_that_were_set_aside_never_pay_for_another_cause(
-  before: Position,
-  change: Change,
-) {
-  require before.can_take(change)
-
-  spec after = before.after(change)
-  spec own = match change.reason {
-    :settled_allowance | :cause(:approved_scope) | :transfer(_, _, _) | :closeout => 0
-    :cause(:unapproved_scope) => before.dropped
-    :cause(:risk(risk)) => before.set_aside_risks.get(risk)
-    :release(asked, risk, _) => min(asked, before.set_aside_risks.get(risk))
-  }
-
-  // A release is the one exception, and it can't reach work that was dropped without approval.
-  claim after.set_aside >= before.set_aside - own
-  claim if change.reason is not :cause(:unapproved_scope) { after.dropped == before.dropped }
-}
-
-// At most, the owner gives back what that risk had saved.
-pub proof fn the_owner_never_pays_for_a_risk_that_every_fund_excludes(
-  before: Position,
-  change: Change,
-  risk: Risk,
-) {
-  require before.can_take(change)
-  require change.reason == :cause(:risk(risk))
-  require every fund in before.funds { fund.terms.excludes.has(risk) }
-
-  spec after = before.after(change)
-  claim after.reimbursed + after.set_aside_risks.get(risk)
-    <= before.reimbursed + before.set_aside_risks.get(risk) + change.budgeted
-}
-
-pub proof fn the_closeout_leaves_a_risk_that_every_fund_excludes(
-  before: Position,
-  change: Change,
-  risk: Risk,
-) {
-  require before.can_take(change)
-  require change.reason is :closeout
-  require every fund in before.funds { fund.terms.excludes.has(risk) }
-
-  spec after = before.after(change)
-  claim after.absorbed_risks.get(risk) == before.absorbed_risks.get(risk)
-
-  the_closeout_repays_each_risk_in_turn(before, change, risk)
-}
-
-pub proof fn nobody_gains_by_an_overrun_or_loses_by_a_saving(before: Position, change: Change) {
-  require before.can_take(change)
-  require change.reason is :settled_allowance | :cause(_)
-
-  spec after = before.after(change)
-  spec parts = Routing.between(before, after)
-  claim every part in [parts.ceiling, parts.set_aside, parts.contractor] + parts.funds {
-    if change.spent >= change.budgeted { part >= 0 } else { part <= 0 }
-  }
-
-  if change.reason is :cause(:risk(risk)) and change.spent >= change.budgeted {
-    funds_pay_for_a_risk_in_order(before, change, risk)
-  }
-}
-
-// The saving has nobody to repay, so it goes wholly into the savings fund or is wholly set aside.
-// If the pair moved money between funds, a narrow fund could finance a risk that it excludes.
-pub proof fn a_saving_and_an_equal_overrun_cancel_out(
-  before: Position,
-  saving: Change,
-  overrun: Change,
-  risk: Risk,
-) {
-  require before.can_take(saving), before.after(saving).can_take(overrun)
-  require saving.reason == :cause(:risk(risk)), overrun.reason == saving.reason
-  require overrun.spent - overrun.budgeted == saving.budgeted - saving.spent > 0
-  require borne_for(before, risk) == 0
-
-  spec between = before.after(saving)
-  spec after = between.after(overrun)
-  claim after.funds == before.funds
-    and after.absorbed == before.absorbed
-    and after.absorbed_risks == before.absorbed_risks
-    and after.set_aside_risks == before.set_aside_risks
-
-  a_saving_that_repays_nobody_is_kept_whole(before, saving, risk)
-  an_overrun_within_its_own_savings_charges_nobody(between, overrun, risk)
-  prove every at, fund in after.funds { fund == before.funds[at] }
-}
-
-// The risk has this much more saved in `richer`, and all else that a routing can move is the same.
-spec fn has_saved_more(richer: Position, poorer: Position, risk: Risk, amount: Usd) -> Bool {
-  top_up = if has_savings_fund_for(poorer, risk) { amount } else { 0 }
-  richer.absorbed == poorer.absorbed
-    and richer.absorbed_risks == poorer.absorbed_risks
-    and richer.savings_fund == poorer.savings_fund
-    and richer.deposited_risks.get(risk) == poorer.deposited_risks.get(risk) + top_up
-    and richer.set_aside == poorer.set_aside + (amount - top_up)
-    and richer.set_aside_risks.get(risk) == poorer.set_aside_risks.get(risk) + (amount - top_up)
-    and richer.funds.size == poorer.funds.size
-    and every at, fund in poorer.funds {
-      fund.has_given_back(richer.funds[at], if poorer.savings_fund == at { top_up } else { 0 })
-    }
-}
-
-proof fn a_saving_that_repays_nobody_is_kept_whole(before: Position, change: Change, risk: Risk) {
-  require before.can_take(change)
-  require change.reason == :cause(:risk(risk)), change.spent < change.budgeted
-  require borne_for(before, risk) == 0
-  claim has_saved_more(before.after(change), before, risk, change.budgeted - change.spent)
-
-  prove before.funds.sum(fund => fund.paid.get(risk)) == 0
-
-  the_rest_of_a_saving_goes_where_the_contract_says(before, change, risk)
-}
-
-proof fn an_overrun_within_its_own_savings_charges_nobody(
-  before: Position,
-  change: Change,
-  risk: Risk,
-) {
-  require before.can_take(change)
-  require change.reason == :cause(:risk(risk)), change.spent >= change.budgeted
-  require change.spent - change.budgeted
-    <= before.set_aside_risks.get(risk) + taken_back(before, change, risk)
-  claim has_saved_more(before, before.after(change), risk, change.spent - change.budgeted)
-
-  an_overrun_first_uses_its_own_savings(before, change, risk)
 }

@@ -49,7 +49,6 @@ pub proof fn a_risk_is_borne_for_what_it_cost(job: Account, count: Size, risk: R
   spec now = job.ledger.positions[count]
   spec changes = job.ledger.changes[..count]
   spec borne = borne_for(now, risk)
-  claim differences(changes, :cause(:risk(risk))) <= borne - saved_by(now, risk)
   claim differences(changes, :cause(:risk(risk))) + released(job, count, risk)
     == borne - saved_by(now, risk)
   claim borne <= overruns(changes, :cause(:risk(risk)))
@@ -63,6 +62,7 @@ pub proof fn a_risk_is_borne_for_what_it_cost(job: Account, count: Size, risk: R
 // All that has been released from a risk's savings, in cents.
 pub spec fn released(job: Account, count: Size, risk: Risk) -> Int {
   require count <= job.ledger.changes.size
+  claim result >= 0
 
   if count == 0 { return 0 }
   at = count - 1

@@ -10,6 +10,7 @@ import ./src/gmp/contract
 import ./src/gmp/ledger
 import ./src/gmp/money
 import ./src/gmp/refusals
+import ./src/gmp/revisions
 import ./src/gmp/routing
 import ./src/gmp/statement
 
@@ -23,8 +24,8 @@ pub type Account = account.Account
 pub type Cause = causes.Cause
 pub type Risk = causes.Risk
 pub type Statement = statement.Statement
-pub type Revision = account.Revision
-pub type Rerouted = account.Rerouted
+pub type Revision = revisions.Revision
+pub type Rerouted = revisions.Rerouted
 pub type Routing = routing.Routing
 pub type Refusal = refusals.Refusal
 

@@ -1,10 +1,11 @@
 // Reads a journal, which has a contract and then the job's events, one to a line, and enters it in
 // an account. README.md describes the lines.
 import unicode
-import ./gmp/account { Account, Revision }
+import ./gmp/account { Account }
 import ./gmp/contingency { FundTerms }
 import ./gmp/contract { Contract }
 import ./gmp/refusals { Refusal }
+import ./gmp/revisions { Revision }
 import ./gmp/statement { Rates }
 import ./words { Malformed }
 

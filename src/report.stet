@@ -1,9 +1,9 @@
 // Lays out an account as plain text.
 import unicode { Align }
-import ./gmp/account { Revision }
 import ./gmp/contingency { Fund }
 import ./gmp/ledger { Ledger }
 import ./gmp/money { Usd }
+import ./gmp/revisions { Revision }
 import ./gmp/routing { Routing }
 import ./gmp/statement { Statement }
 import ./journal { Job }
@@ -32,14 +32,14 @@ fn revision_section(revision: Revision, funds: [Fund]) -> Text {
     comparison("Funds would repay at closeout", before.repayable, after.repayable),
   ]
 
-  var moves = List<List<Text>>()
+  var entries = List<List<Text>>()
   for entry in rerouted {
-    moves.push(["  {entry.name}", "was", bearers(entry.before, funds)])
-    moves.push(["", "now", bearers(entry.after, funds)])
+    entries.push(["  {entry.name}", "was", bearers(entry.before, funds)])
+    entries.push(["", "now", bearers(entry.after, funds)])
   }
 
   // The heading goes through a table too, since that replaces any control characters in a name.
-  unicode.format_table([[heading]], []) + figure_table(figures) + unicode.format_table(moves, [])
+  unicode.format_table([[heading]], []) + figure_table(figures) + unicode.format_table(entries, [])
 }
 
 fn comparison(label: Str, before: Usd, after: Usd) -> List<Text> {

@@ -7,7 +7,7 @@ import ./contract { Contract }
 import ./ledger { Ledger, totals_follow_the_changes }
 import ./money { Amount, max_turnover }
 import ./refusals { Refusal }
-import ./routing { Routing }
+import ./revisions { Revision }
 import ./statement { Statement }
 
 pub type Account {
@@ -39,45 +39,6 @@ pub type Account {
   claim every pub method {
     if fails { identical(self, old self) }
   }
-
-// What a new cause did to the account.
-pub data Revision {
-  name: Text,
-  old_cause: Cause,
-  new_cause: Cause,
-  before: Statement,
-  after: Statement,
-  rerouted: List<Rerouted>,  // each entry that's now borne differently, in the ledger's order
-}
-
-pub data Rerouted { name: Text, before: Routing, after: Routing }
-
-// The revision says just how two accounts differ, where the entry with this name has a new cause.
-pub spec fn Revision.reports(self, before: Account, after: Account, name: Str) -> Bool {
-  before.ledger.changes.size == after.ledger.changes.size
-    and @name == name
-    and before.ledger.find(name) is some(at)
-    and before.ledger.changes[at].reason == :cause(@old_cause)
-    and after.ledger.changes[at].reason == :cause(@new_cause)
-    and @before == before.statement()
-    and @after == after.statement()
-    and @rerouted == moves(before.ledger, after.ledger, after.ledger.changes.size)
-}
-
-// Those of the first `count` entries that two ledgers route differently.
-pub spec fn moves(before: Ledger, after: Ledger, count: Size) -> [Rerouted] {
-  require count <= before.changes.size, count <= after.changes.size
-
-  if count == 0 { return [] }
-  at = count - 1
-  entry = Rerouted {
-    name: after.changes[at].name,
-    before: before.routing(at),
-    after: after.routing(at),
-  }
-
-  moves(before, after, at) + if entry.before != entry.after { [entry] } else { [] }
-}
 
 pub fn Account.new(contract: Contract) -> Account {
   claim identical(result.contract, contract) and result.ledger.changes.is_empty()
@@ -328,8 +289,7 @@ pub fn Account.reclassify(edit self, name: Str, cause: Cause) -> Revision fails 
   before = @statement()
   old_routings = List.filled_by(@ledger.changes.size - at, offset => @ledger.routing(at + offset))
   @ledger.reclassify(at, cause)
-  proof nothing_moves_before_the_replay(original, @ledger, at)
-  rerouted = rerouted_since(proof_only(original), @ledger, at, old_routings)
+  rerouted = revisions.rerouted_since(proof_only(original), @ledger, at, old_routings)
   Revision { name, old_cause, new_cause: cause, before, after: @statement(), rerouted }
 }
 
@@ -356,43 +316,6 @@ fn Account.find_cause(self, name: Str) -> (Size, Cause) {
     :settled_allowance => fail Refusal.allowance_has_no_cause(name)
     :transfer(_, _, _) | :release(_, _, _) | :closeout => fail Refusal.move_has_no_cause(name)
   }
-}
-
-proof fn nothing_moves_before_the_replay(before: Ledger, after: Ledger, start: Size) {
-  require start <= before.changes.size, start <= after.changes.size
-  require every at in 0..=start { before.positions[at] == after.positions[at] }
-  claim moves(before, after, start) == []
-
-  if start > 0 { nothing_moves_before_the_replay(before, after, start - 1) }
-}
-
-// The ledger isn't copied before a replay, so `old_routings` is all that the code has of
-// `original`.
-fn rerouted_since(
-  original: ProofOnly<Ledger>,
-  replayed: Ledger,
-  start: Size,
-  old_routings: [Routing],
-) -> List<Rerouted> {
-  require start + old_routings.size == replayed.changes.size
-  proved require original.changes.size == replayed.changes.size
-  proved require moves(original, replayed, start) == []
-  proved require every offset, before in old_routings { before == original.routing(start + offset) }
-  claim result == moves(original, replayed, replayed.changes.size)
-
-  var rerouted = List<Rerouted>()
-  for offset, before in old_routings {
-    // The list is complete as far as this entry.
-    invariant rerouted == moves(original, replayed, start + offset)
-
-    at = start + offset
-    after = replayed.routing(at)
-    if after != before {
-      rerouted.push(Rerouted { name: replayed.changes[at].name, before, after })
-    }
-  }
-
-  rerouted
 }
 
 pub fn Account.statement(self) -> Statement {

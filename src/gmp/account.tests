@@ -81,7 +81,7 @@ test "the largest account at the highest rates doesn't overflow" {
   expect job.add_cost("flag", 0.01, :approved_scope) fails :too_much_money
 }
 
-test "a revision reports the new ceiling, fee and split, and the entries that moved" {
+test "a revision reports the new ceiling, fee and split, and the rerouted entries" {
   var job = clinic()
   job.add_cost("rock", 80, :risk(:site_condition))
   job.add_cost("repour", 12, :risk(:rework))

@@ -1,9 +1,10 @@
 // Turns generated values into jobs, for the tests of the library and of the command.
-import ./account { Account, Revision }
+import ./account { Account }
 import ./causes { Cause, Risk }
 import ./contingency { FundTerms }
 import ./contract { Contract }
 import ./money { Amount, Usd }
+import ./revisions { Revision }
 import ./statement { Rates }
 
 pub data Estimate { name: Text, amount: Amount }

@@ -1,11 +1,11 @@
 // Compares an Account with a slow model of README.md's rules. The model keeps no balances. It lists
 // every payment in cents, and works them all out again from the causes as they now stand.
-import ./account { Rerouted, Revision }
 import ./causes { Cause, Risk }
 import ./contingency { FundTerms }
 import ./drawn_jobs { Draw, Estimate, Event, Terms }
 import ./money { Usd }
 import ./refusals { Refusal }
+import ./revisions { Rerouted, Revision }
 import ./routing { Routing }
 import ./statement { Rates, Statement }
 

@@ -106,8 +106,7 @@ pub fn Account.add_cost(edit self, name: Str, amount: Amount, cause: Cause, from
       and if entry.fund is some(at) { from == @contract.funds[at].name } else { from is none }
   }
 
-  @check_open()
-  if @is_taken(name) { fail Refusal.name_taken(name) }
+  @check_new_entry(name)
   fund = from.map(named => @contract.find_fund(named))
   @ledger.post(Change { name, budgeted: 0, spent: amount, reason: :cause(cause), fund })
 }
@@ -139,8 +138,7 @@ pub fn Account.add_credit(edit self, name: Str, amount: Amount, cause: Cause, su
       ]
   }
 
-  @check_open()
-  if @is_taken(name) { fail Refusal.name_taken(name) }
+  @check_new_entry(name)
   if @unawarded.has(subcontract) { fail Refusal.no_such_subcontract(subcontract) }
   at = @ledger.find(subcontract) else fail Refusal.nothing_to_credit(subcontract)
   if not @ledger.changes[at].is_purchase() { fail Refusal.nothing_to_credit(subcontract) }
@@ -172,8 +170,7 @@ pub fn Account.transfer(edit self, name: Str, amount: Amount, from: Str, to: Str
       and @contract.funds[receiver].name == to
   }
 
-  @check_open()
-  if @is_taken(name) { fail Refusal.name_taken(name) }
+  @check_new_entry(name)
   giver = @contract.find_fund(from)
   receiver = @contract.find_fund(to)
   if giver == receiver { fail Refusal.same_fund(from) }
@@ -194,8 +191,7 @@ pub fn Account.release(edit self, name: Str, amount: Amount, from: Risk, to: Str
       and @contract.funds[receiver].name == to
   }
 
-  @check_open()
-  if @is_taken(name) { fail Refusal.name_taken(name) }
+  @check_new_entry(name)
   receiver = @contract.find_fund(to)
   @ledger.post(Change.unpriced(name, :release(amount, from, receiver)))
 }
@@ -209,28 +205,8 @@ pub fn Account.close(edit self, name: Str) fails Refusal {
       == old @ledger.changes + [Change { name, budgeted: 0, spent: 0, reason: :closeout }]
   }
 
-  @check_open()
-  if @is_taken(name) { fail Refusal.name_taken(name) }
-
-  // Only the contract keeps its lines in order.
-  for line, _ in @contract.budget {
-    if @unawarded.has(line) { fail Refusal.still_unawarded(line) }
-  }
-
-  for allowance, _ in @contract.allowances {
-    if @unsettled.has(allowance) { fail Refusal.still_unsettled(allowance) }
-  }
-
-  prove if @unawarded.keys().first() is some(line) {
-    @unawarded.has(line) and @contract.budget.has(line)
-  }
-
-  prove @unawarded.is_empty()
-  prove if @unsettled.keys().first() is some(item) {
-    @unsettled.has(item) and @contract.allowances.has(item)
-  }
-
-  prove @unsettled.is_empty()
+  @check_new_entry(name)
+  @check_bought_out()
   @ledger.post(Change.unpriced(name, :closeout))
 }
 
@@ -269,8 +245,36 @@ fn Account.check_open(self) {
   if @ledger.is_closed() { fail Refusal.job_closed }
 }
 
-fn Account.is_taken(self, name: Str) -> Bool {
-  @contract.has_estimate(name) or @ledger.find(name) is not none
+// For an entry that brings its own name, as an award or a settlement doesn't.
+fn Account.check_new_entry(self, name: Str) {
+  @check_open()
+  if @contract.has_estimate(name) or @ledger.find(name) is not none {
+    fail Refusal.name_taken(name)
+  }
+}
+
+fn Account.check_bought_out(self) {
+  claim succeeds == @is_bought_out()
+  claim if succeeds { @unawarded.is_empty() and @unsettled.is_empty() }
+
+  // Only the contract keeps its lines in order.
+  for line, _ in @contract.budget {
+    if @unawarded.has(line) { fail Refusal.still_unawarded(line) }
+  }
+
+  for allowance, _ in @contract.allowances {
+    if @unsettled.has(allowance) { fail Refusal.still_unsettled(allowance) }
+  }
+
+  // Both maps are empty, since a key of either would be one of the contract's, and a loop would
+  // have found it. The prover has to be given a key to try.
+  prove if @unawarded.keys().first() is some(line) {
+    @unawarded.has(line) and @contract.budget.has(line)
+  }
+
+  prove if @unsettled.keys().first() is some(item) {
+    @unsettled.has(item) and @contract.allowances.has(item)
+  }
 }
 
 // Gives an award, a cost or a credit a new cause. It keeps its place, and every later draw is

@@ -41,17 +41,17 @@ pub fn Change.asked(self) -> Amount {
 // What a change adds toward the limit on amounts.
 pub spec fn Change.turnover(self) -> Usd { max(@spent, -@spent) + @asked() }
 
-// Whether a job with this many funds could have the change.
+// Whether a job with this many funds could have the change. That leaves out `credit_from`, which
+// routing never reads. It names another entry, so `Account.add_credit` is where it's checked.
 pub fn Change.is_well_formed(self, fund_count: Size) -> Bool {
-  is_cost = @reason is :cause(_) and @budgeted == 0 and @spent >= 0
-  if @fund is some(at) { return is_cost and at < fund_count }
-
-  is_unpriced = @budgeted == 0 and @spent == 0
+  is_cost = @budgeted == 0 and @spent >= 0
+  is_bare = @budgeted == 0 and @spent == 0 and @fund is none
   match @reason {
-    :settled_allowance | :cause(_) => true
-    :transfer(_, from, to) => is_unpriced and from < fund_count and to < fund_count and from != to
-    :release(_, _, to) => is_unpriced and to < fund_count
-    :closeout => is_unpriced
+    :cause(_) => if @fund is some(at) { is_cost and at < fund_count } else { true }
+    :settled_allowance => @fund is none
+    :transfer(_, from, to) => is_bare and from < fund_count and to < fund_count and from != to
+    :release(_, _, to) => is_bare and to < fund_count
+    :closeout => is_bare
   }
 }
 

@@ -83,6 +83,10 @@ pub proof fn a_named_fund_pays_first(before: Position, change: Change, risk: Ris
   spec held = fund.balance - if before.savings_fund == at { back } else { 0 }
   claim held - after.funds[at].balance
     == if fund.terms.excludes.has(risk) { 0 } else { min(rest, held) }
+
+  // Only a cost can name a fund, so this is an overrun.
+  prove change.budgeted == 0 and change.spent >= 0 and at < before.funds.size
+  an_overrun_first_uses_its_own_savings(before, change, risk)
 }
 
 pub proof fn funds_pay_for_a_risk_in_order(before: Position, change: Change, risk: Risk) {

@@ -49,17 +49,35 @@ fn lines_of(input: [u8]) -> List<Line> {
   var lines = List<Line>()
   for index, bytes in (input.strip_prefix("\u{feff}") else input).split('\n').list() {
     number = index + 1
-    line = bytes.utf8() else fail BadLine { number, message: "it isn't UTF-8" }
-    if line.trim().chars.any(is_unusual_break) {
-      fail BadLine { number, message: "it has a line break other than LF, CR LF or CR" }
-    }
-
-    var parts = line.words().list()
+    var parts = readable_text(bytes, number).words().list()
     if parts.find_where(word => word.starts_with("#")) is some(at) { parts.truncate(at) }
     if parts.size > 0 { lines.push(Line { number, words: parts }) }
   }
 
   lines
+}
+
+// Every line gets these two checks before any is entered, since a journal that fails one
+// can't be trusted to have the lines that its writer sees.
+fn readable_text(bytes: [u8], number: Int) -> Str {
+  line = bytes.utf8() else fail BadLine { number, message: "it isn't UTF-8" }
+  if line.trim().chars.any(is_unusual_break) {
+    fail BadLine { number, message: "it has a line break other than LF, CR LF or CR" }
+  }
+
+  line
+}
+
+// An invisible character spoils only its own line. So this check waits for that line's turn, in
+// `on_line`, and a mistake on an earlier line is the one that's reported.
+fn Line.check_visible(self) {
+  for word in @words {
+    for char in word.chars {
+      if not is_needlessly_invisible(char) { continue }
+      code = Int(char).hex(4).upper_ascii()
+      fail BadLine { number: @number, message: "it has an invisible character, U+{code}" }
+    }
+  }
 }
 
 // Some editors start a new line at these and others don't, so a comment could hide an entry.
@@ -79,18 +97,9 @@ fn is_variation_selector(char: Char) -> Bool {
   char is '\u{180b}'..='\u{180d}' | '\u{180f}' | '\u{fe00}'..='\u{fe0f}' | '\u{e0100}'..='\u{e01ef}'
 }
 
-fn Line.check_visible(self) {
-  for word in @words {
-    for char in word.chars {
-      if not is_needlessly_invisible(char) { continue }
-      code = Int(char).hex(4).upper_ascii()
-      fail BadLine { number: @number, message: "it has an invisible character, U+{code}" }
-    }
-  }
-}
-
 fn is_term(word: Str) -> Bool { Verb.from_name(word) is some(verb) and verb.is_term }
 
+// Gives a line its turn: checks that it's all visible, acts on it, and blames it for any failure.
 fn on_line<T>(line: Line, action: fn() -> T fails Malformed | Refusal) -> T {
   line.check_visible()
   action() catch e {

@@ -45,7 +45,6 @@
   refused, since editors disagree on where it ends.
 - The first line that has such a break or isn't UTF-8 is refused ahead of any other mistake, even an
   earlier one. Otherwise the first line with a mistake is refused.
-- The last line needs no line end, so a journal that's cut short is read as if it were whole.
 - An amount has no sign, at most two places, and commas only between thousands. It may begin with $.
 - A percentage is from 0% to 100%, with at most four places.
 - Toward the limit of 10^16 dollars on all of an account's amounts, a credit counts as a cost does. So

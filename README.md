@@ -1,27 +1,116 @@
 # Guaranteed Maximum Price Account
 
 A contractor promises that a building will cost no more than a ceiling, and shares any savings with
-the owner. This library routes each difference from the budget to whoever must bear it. When a cause
-is reclassified, it replays the later draws and reports the new ceiling, fee and savings split.
+the owner. This program keeps the account of such a job. It works out who must bear each difference
+from the budget, and what the owner will pay. If the parties later agree that a cost had another cause,
+it works the job out again and reports the new ceiling, fee and savings. It's a library, with a small
+command that drives it.
 
-## The command
+## A first job
 
-    stet build
-    tmp/main examples/clinic.gmp
+The command reads a *journal*, which is a text file that gives the contract and then what happened on
+the job. Run this in the project's folder, to build the command and give it a short journal:
 
-It reads a journal, from a file or standard input, and prints each reclassification, who bore each
-entry, the funds and a statement. [clinic.txt](examples/clinic.txt) is what it prints for
-[clinic.gmp](examples/clinic.gmp). It exits with 1 for a mistake in the journal, naming the line, with
-2 for a wrong option or a file that it can't read, and with 3 if output was lost.
+```sh
+stet build
+tmp/main <<END
+contract fee 4% contractor_share 25%
+budget steel 900
+allowance stone 100
+fund general 100 excludes rework
+
+award steel 860
+settle stone 150
+cost storm 60 weather
+cost repour 20 rework
+END
+```
+
+The command prints this report:
+
+```text
+Entry   Cause       Spent  Difference  Borne by
+steel   buyout     860.00      -40.00  savings -40.00
+stone   allowance  150.00       50.00  ceiling 50.00
+storm   weather     60.00       60.00  general fund 60.00
+repour  rework      20.00       20.00  contractor 20.00
+
+Fund     Opening  Savings in  Moved  Drawn  Balance
+general   100.00        0.00   0.00  60.00    40.00
+
+Ceiling                                     1,196.00
+  As signed                                 1,144.00
+  Approved scope changes                        0.00
+  Settled allowances                           50.00
+  Fee on those changes                          2.00
+
+Spent                                       1,090.00
+  Paid by the owner                         1,070.00
+  Absorbed by the contractor                   20.00
+    of which unapproved scope                   0.00
+    of which funds would repay at closeout      0.00
+
+Savings, if the rest goes to budget            80.00
+  Owner's share                                60.00
+    of which dropped without approval           0.00
+  Contractor's share                           20.00
+
+Owner's final price, on the same basis      1,136.00
+  Costs so far                              1,070.00
+  Still to award or settle                      0.00
+  Fee                                          46.00
+  Contractor's share of savings                20.00
+```
+
+The steel cost 40.00 less than its budget, which is a saving. The stone's price in the contract was
+only a guess, so its extra 50.00 raises the ceiling. The general fund pays for the storm. It doesn't
+pay for rework, so the contractor absorbs the repour. The owner pays 1,136.00, which is the ceiling less
+the owner's share of the savings.
+
+For a larger job, run `tmp/main examples/clinic.gmp`. That reads [clinic.gmp](examples/clinic.gmp), and
+prints [clinic.txt](examples/clinic.txt), which begins with what a change of cause did.
+
+## The words
+
+The contract has these parts:
+
+- A *budget line* is the estimate for one part of the work, such as the steel.
+- An *allowance* is a placeholder for something that the owner hasn't chosen yet.
+- A *fund* is contingency, which is money inside the ceiling that's kept for things that go wrong. The
+  contract may make one fund the *savings fund*, so that savings top it up.
+- The *fee* is what the contractor earns, as a percentage of the budget, allowances and funds.
+- The *ceiling* is the total of all those, and is the most that the owner will pay.
+
+These things happen on the job, and each makes an *entry* in the account:
+
+- An *award* hires a subcontractor for a budget line, at a real price.
+- A *settlement* replaces an allowance with its real price.
+- A *cost* is spending that the budget has no line for.
+- A *credit* takes money off an award, a cost or a settled allowance, as a refund does.
+- A *transfer* moves money from one fund to another, and a *release* moves savings into a fund.
+- The *closeout* ends the job, and has the funds repay the contractor what they can.
+
+The rules use these words too:
+
+- An entry's *difference* is what it spent, less the estimate that it replaces, if any. It's an
+  *overrun* if that's over budget, and a *saving* if it's under.
+- An award, a cost or a credit has a *cause*. That's either a change of *scope*, which is work that's
+  added or dropped with or without the owner's approval, or a *risk* that the contractor took on, such
+  as the weather. The risk `buyout` means that a subcontract's price differs from its estimate.
+- An entry's *routing* says who bears its difference, and the report shows it under "Borne by". A fund
+  is *drawn* on when it pays, and the contractor *absorbs* what nobody else pays.
+- A saving is *set aside* when it's kept for later overruns that have the same cause.
+- To *reclassify* an entry is to give it a new cause. The account then *replays* the entries from that
+  one on, and reports what changed in a *revision*.
+
+## The journal
+
+The command reads the file that you name, or else standard input. It prints each revision, who bore
+each entry, the funds and a statement of the totals. It exits with 1 for a mistake in the journal,
+naming the line, with 2 for a wrong option or a file that it can't read, and with 3 if output was lost.
 
 A journal has the `contract` line, then the contract's other terms, and then events in the order that
 they happened. A name is one word. A word that begins with `#` starts a comment.
-
-Outside a comment, a line is refused if it has an invisible character, one that Unicode calls default
-ignorable, and the refusal gives the first one's code, as in "U+200E". U+200C, U+200D and variation
-selectors are allowed, since real names need them, and so is a byte order mark that starts the journal.
-That has a limit: those characters, and letters that look alike, still make different names. And the
-library takes other programs' names as they're given.
 
 | Term | Meaning |
 |-|-|
@@ -43,6 +132,16 @@ library takes other programs' names as they're given.
 | `close final` | The final reconciliation |
 | `approve generator` | The owner approves a scope change |
 | `reclassify steel design_gap` | A new cause for an award, a cost or a credit |
+
+The last line needs no line end. That has a limit: a journal that's cut short is read as if it were
+whole. If `award steel 930,000` is cut to `award steel 930`, the report shows a large saving, and
+there's no warning.
+
+Outside a comment, a line is refused if it has an invisible character, one that Unicode calls default
+ignorable, and the refusal gives the first one's code, as in "U+200E". U+200C, U+200D and variation
+selectors are allowed, since real names need them, and so is a byte order mark that starts the journal.
+That has a limit: those characters, and letters that look alike, still make different names. And the
+library takes other programs' names as they're given.
 
 ## Who bears a difference
 
@@ -137,10 +236,15 @@ balances go. The owner pays for those draws, and "Drawn" includes them. Unapprov
 and what's set aside isn't touched, so release any savings that should pay before you close. What's
 left is split as before, and the statement calls it "Final savings".
 
-Until then, "of which funds would repay at closeout" is what closing would repay from today's
-balances. It's `repayable` in the library's statement, and no other figure anticipates it. So a new
-cause can change the final price through that alone, and every revision has the row "Funds would repay
-at closeout".
+That has a limit: the fixed order can repay less than the funds could. Say that the contractor absorbs
+100 for `design_gap` and 100 for `weather`. Two funds hold 100 each, and the second excludes `weather`.
+The first fund repays `design_gap`, so nothing repays `weather`, and the second stays full. A transfer
+of 100 from the second fund to the first, before the close, gets both repaid.
+
+Until the job closes, "of which funds would repay at closeout" is what closing would repay from
+today's balances. It's `repayable` in the library's statement, and no other figure anticipates it. So a
+new cause can change the final price through that alone, and every revision has the row "Funds would
+repay at closeout".
 
 Closing is refused while a budget line is unawarded or an allowance is unsettled. After it, every
 event is refused except `approve` and `reclassify`, which replay the closeout too.
@@ -154,7 +258,8 @@ and the code is in src/gmp/. It does no input or output.
 Draw up a `Contract`, open an `Account` on it, and call `award`, `settle`, `add_cost`, `add_credit`,
 `transfer`, `release`, `close`, `approve`, `reclassify` and `statement`. A call that's turned down
 fails with a `Refusal`. The account's `ledger` gives each entry's `routing` and `shortfall`, and whether
-the job `is_closed`. Its `position()` has the funds, each with `moved` and `drawn()`.
+the job `is_closed`. The funds are in `ledger.position()`, and each has `moved` and `drawn()`.
+
 To name a cost's fund, call `add_cost(name, amount, cause, from: "general")`. Its entry in
 `ledger.changes` then has that fund's place in `contract.funds` as its `fund`, which is otherwise none.
 `add_credit(name, amount, cause, "storm")` takes a credit off the award, cost or settled allowance of
@@ -164,7 +269,15 @@ your scope.
 
 ## What's proved
 
-These are proved of the library, for every contract and every sequence of calls.
+`stet prove` proves the rules below of the library, for every contract and every sequence of calls. A
+rule about one call or one type is a claim beside its code. The others are in four files:
+
+- [routing_rules.stet](src/gmp/routing_rules.stet) says who bears one entry.
+- [routing_harms.stet](src/gmp/routing_harms.stet) says what no entry may do.
+- [statement_rules.stet](src/gmp/statement_rules.stet) says what one entry does to the statement.
+- [account_rules.stet](src/gmp/account_rules.stet) has the rules about a whole job.
+
+This is what they come to:
 
 - **The ceiling.** Before the fee, it's the signed total plus the differences of approved scope
   changes and settled allowances. No other entry moves the ceiling or the fee.
@@ -176,8 +289,7 @@ These are proved of the library, for every contract and every sequence of calls.
 - **Who bears a difference.** Each award, settlement, cost and credit follows the table above, to the
   cent. So a saving repays only what was paid for its own cause, and savings that were set aside never
   pay for another cause unless they're released. An overrun repays nobody, and a saving charges nobody.
-  The fee is apart from this: it rises and falls with the ceiling. See
-  [routing_rules.stet](src/gmp/routing_rules.stet).
+  The fee is apart from this: it rises and falls with the ceiling.
 - **A saving and an equal overrun.** Say that a saving has nobody to repay, so that it all tops up the
   savings fund or is all set aside. If the next entry is an equal overrun for that risk, every fund and
   what's absorbed are as they were before the two, whichever fund the overrun names.
@@ -190,8 +302,7 @@ These are proved of the library, for every contract and every sequence of calls.
   set aside. For unapproved scope, and for each risk that no savings fund covers, the contractor and
   the funds together bear just the net overrun, and just the net saving is set aside. What a release
   moves counts here as an overrun for its risk. The order of the entries can change how much a release
-  moves, and how much of a risk falls on the contractor and not on a fund. See
-  [account_rules.stet](src/gmp/account_rules.stet).
+  moves, and how much of a risk falls on the contractor and not on a fund.
 - **Credits.** A credit comes only off an award, a cost or a settled allowance, and no entry's credits
   come to more than its amount.
 - **A transfer or a release.** It moves its amount or all that its source holds, whichever is less, and
@@ -225,24 +336,30 @@ These are proved of the library, for every contract and every sequence of calls.
 The proofs stop at the library's calls. They say nothing of the journal or the report, or of time and
 memory. Whether an entry's cause is the true one is up to whoever enters it.
 
-**Only tested:**
+## What's only tested
 
-- Which approvals and new causes are accepted, whether a credit for more than the owner has paid is,
-  and which `Refusal` a call gets. A slow model checks these for an account, along with every
-  statement, routing and revision. It draws jobs of 32 events, with up to four funds, rates to four
-  places and amounts up to the limit, and some go on to close. Examples check a contract's refusals.
-- That `Risk` lists the risks in the order given above.
-- The journal. On the same drawn jobs, it has to give the account that the library's calls give, or
-  name the line that the library refuses. Drawn cases check line endings, invisible characters and
-  bytes that aren't UTF-8, and examples check malformed lines.
-- The report. On those jobs, each figure that the command prints has to be the library's, under the
-  right label, and the printed parts have to add up to their totals. Examples check the layout and the
-  exit codes.
-- That another project can add the library and call it.
+`stet test --scripts` runs the tests. Many of them use jobs that are drawn at random, and the cases that
+were worked by hand are in src/cases/, with a file for each group of rules.
 
-**Checked at run time:** the command's own arithmetic and indexes, and the `require` lines of the
-library's other types, such as `Ledger` and `Position`. So the ledger's `routing` and `shortfall` panic
-if they're asked about an entry that isn't there.
+- Which approvals and new causes are accepted is only tested. So is whether a credit for more than the
+  owner has paid is accepted, and which `Refusal` a call gets. A slow model checks these for an account,
+  along with every statement, routing and revision. It draws jobs of 32 events, with up to four funds,
+  rates to four places and amounts up to the limit, and some go on to close. Examples check a
+  contract's refusals.
+- A test checks that `Risk` lists the risks in the order given above.
+- Reading the journal is only tested. On the same drawn jobs, it has to give the account that the
+  library's calls give, or name the line that the library refuses. Drawn cases check line endings,
+  invisible characters and bytes that aren't UTF-8, and examples check malformed lines.
+- The report is only tested. On those jobs, each figure that the command prints has to be the
+  library's, under the right label, and the printed parts have to add up to their totals. Examples
+  check the layout, the exit codes and the first job on this page.
+- A script checks that another project can add the library and call it.
+
+The command's own arithmetic and indexes are checked at run time. So are the `require` lines of the
+library's other types, such as `Ledger` and `Position`. The ledger's `routing` and `shortfall` therefore
+panic if they're asked about an entry that isn't there.
+
+## Speed
 
 A journal of 100,000 costs takes under a second and about 200 MB. Each approval or reclassification
 replays everything after its entry, so 10,000 costs that are all approved at the very end take about

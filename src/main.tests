@@ -3,6 +3,7 @@ import server/scenarios { CommandResult, run_command, write_file }
 
 const clinic: Str = embed "../examples/clinic.gmp"
 const clinic_report: Str = embed "../examples/clinic.txt"
+const readme: Str = embed "../README.md"
 const signed = "contract fee 5% contractor_share 25%\n"
 
 fn with_tool(scene: fn()) {
@@ -14,6 +15,18 @@ test "the example gives its report, from a file or standard input" with scenario
     expect run_command("clinic.gmp") == CommandResult { stdout: clinic_report }
     expect run_command("", input: clinic) == CommandResult { stdout: clinic_report }
     expect run_command("-", input: clinic) == CommandResult { stdout: clinic_report }
+  })
+}
+
+fn in_readme(start: Str, end: Str) -> Str {
+  (_, rest) = readme.cut_text(start)
+  (rest else panic("README.md has no {start}")).cut_text(end).0
+}
+
+test "README.md's first job prints what it shows" with scenarios {
+  with_tool(() => {
+    expect run_command("", input: in_readme("<<END\n", "END\n"))
+      == CommandResult { stdout: in_readme("```text\n", "```") }
   })
 }
 

@@ -2,6 +2,7 @@
 import ./account { Account }
 import ./causes { Risk }
 import ./changes { Change, Reason }
+import ./ledger { Ledger }
 import ./routing_rules { a_risk_is_borne_until_it_is_repaid, borne_for, released_by, saved_by }
 
 pub proof fn the_funds_stay_as_the_contract_gives_them(job: Account, count: Size) {
@@ -9,6 +10,15 @@ pub proof fn the_funds_stay_as_the_contract_gives_them(job: Account, count: Size
   claim job.contract.governs(job.ledger.positions[count])
 
   if count > 0 { the_funds_stay_as_the_contract_gives_them(job, count - 1) }
+}
+
+// A ledger depends only on its opening and its changes as they now stand. So one that was
+// reclassified can't be told from one that had the right causes from the start.
+pub proof fn history_leaves_no_trace(a: Ledger, b: Ledger, count: Size) {
+  require a.positions[0] == b.positions[0], a.changes == b.changes, count <= a.changes.size
+  claim a.positions[count] == b.positions[count]
+
+  if count > 0 { history_leaves_no_trace(a, b, count - 1) }
 }
 
 spec fn differences(changes: [Change], reason: Reason) -> Int {

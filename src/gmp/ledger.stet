@@ -181,15 +181,6 @@ fn step(position: Position, change: Change) -> Position {
   next
 }
 
-// A ledger depends only on its opening and its changes as they now stand. So one that was
-// reclassified can't be told from one that had the right causes from the start.
-pub proof fn history_leaves_no_trace(a: Ledger, b: Ledger, count: Size) {
-  require a.positions[0] == b.positions[0], a.changes == b.changes, count <= a.changes.size
-  claim a.positions[count] == b.positions[count]
-
-  if count > 0 { history_leaves_no_trace(a, b, count - 1) }
-}
-
 // The totals after any number of changes are the sums of those changes.
 pub proof fn totals_follow_the_changes(ledger: Ledger, count: Size) {
   require count <= ledger.changes.size

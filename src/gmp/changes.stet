@@ -44,16 +44,19 @@ pub spec fn Change.turnover(self) -> Usd { max(@spent, -@spent) + @asked() }
 // Whether a job with this many funds could have the change. That leaves out `credit_from`, which
 // routing never reads. It names another entry, so `Account.add_credit` is where it's checked.
 pub fn Change.is_well_formed(self, fund_count: Size) -> Bool {
-  is_cost = @budgeted == 0 and @spent >= 0
-  is_bare = @budgeted == 0 and @spent == 0 and @fund is none
   match @reason {
-    :cause(_) => if @fund is some(at) { is_cost and at < fund_count } else { true }
+    :cause(_) => if @fund is some(at) { @is_cost() and at < fund_count } else { true }
     :settled_allowance => @fund is none
-    :transfer(_, from, to) => is_bare and from < fund_count and to < fund_count and from != to
-    :release(_, _, to) => is_bare and to < fund_count
-    :closeout => is_bare
+    :transfer(_, from, to) => @is_bare() and from < fund_count and to < fund_count and from != to
+    :release(_, _, to) => @is_bare() and to < fund_count
+    :closeout => @is_bare()
   }
 }
+
+fn Change.is_cost(self) -> Bool { @reason is :cause(_) and @budgeted == 0 and @spent >= 0 }
+
+// It has no price, and names no fund.
+fn Change.is_bare(self) -> Bool { @budgeted == 0 and @spent == 0 and @fund is none }
 
 pub fn Change.difference(self) -> Usd {
   require @spent >= -max_turnover, @budgeted <= max_turnover

@@ -40,8 +40,8 @@ internal fn rerouted_since(
     invariant rerouted == rerouted_among(original, replayed, start + offset)
 
     at = start + offset
-    after = replayed.routing(at)
-    if after != before {
+    if not before.is_between(replayed.positions[at], replayed.positions[at + 1]) {
+      after = replayed.routing(at)
       rerouted.push(Rerouted { name: replayed.changes[at].name, before, after })
     }
   }

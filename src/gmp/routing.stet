@@ -227,3 +227,15 @@ pub fn Routing.between(before: Position, after: Position) -> Routing {
     contractor: after.absorbed - before.absorbed,
   }
 }
+
+// Compares without making a second routing, since a replay asks this of every later entry.
+internal fn Routing.is_between(self, before: Position, after: Position) -> Bool {
+  proved require before.funds.size == after.funds.size == @funds.size
+  claim never panics
+  claim result == (self == Routing.between(before, after))
+
+  @ceiling == after.cost_ceiling() - before.cost_ceiling()
+    and @set_aside == before.set_aside - after.set_aside
+    and @contractor == after.absorbed - before.absorbed
+    and every at, part in @funds { part == before.funds[at].balance - after.funds[at].balance }
+}
